@@ -1,0 +1,50 @@
+// The table of instruction costs. A line is `mul 4`, or for a branch `beq 1 3`, which gives its
+// cycles when it falls through and then when it's taken.
+import ./processor { Opcode }
+import ./source { Mistake }
+
+// What one instruction takes.
+pub type Cycles = Int where it >= 1
+
+// The two are the same for anything but a branch.
+pub data Cost { cycles: Cycles, cycles_if_taken: Cycles }
+
+pub type Costs { by_opcode: List<Cost?> }
+
+pub fn Costs.get(self, opcode: Opcode) -> Cost? { @by_opcode[Int(opcode)] }
+
+pub fn parse(text: Str) -> Costs {
+  var by_opcode = List<Cost?>.filled(Opcode.all.size, none)
+  source.each_entry(text, (line, entry) => {
+    words = entry.words().list()
+    opcode = processor.parse_opcode(line, words[0])
+    if by_opcode[Int(opcode)] is not none {
+      fail Mistake { line, message: "{opcode.name} already has a cost" }
+    }
+
+    by_opcode[Int(opcode)] = parse_cost(line, opcode, words[1..])
+  })
+
+  Costs { by_opcode }
+}
+
+fn parse_cost(line: Size, opcode: Opcode, words: [Str]) -> Cost {
+  if opcode.form is :branch {
+    [not_taken, taken] = words
+      else fail Mistake { line, message: "expected '{opcode.name} CYCLES CYCLES_IF_TAKEN'" }
+
+    return Cost {
+      cycles: parse_cycles(line, not_taken),
+      cycles_if_taken: parse_cycles(line, taken),
+    }
+  }
+
+  [word] = words else fail Mistake { line, message: "expected '{opcode.name} CYCLES'" }
+  cycles = parse_cycles(line, word)
+  Cost { cycles, cycles_if_taken: cycles }
+}
+
+fn parse_cycles(line: Size, word: Str) -> Cycles {
+  Cycles.of(source.parse_count(line, word))
+    else fail Mistake { line, message: "an instruction takes at least 1 cycle" }
+}
