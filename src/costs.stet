@@ -15,7 +15,7 @@ pub fn Costs.get(self, opcode: Opcode) -> Cost? { @by_opcode[Int(opcode)] }
 
 pub fn parse(text: Str) -> Costs {
   var by_opcode = List<Cost?>.filled(Opcode.all.size, none)
-  source.each_entry(text, (line, entry) => {
+  for (line, entry) in source.entries(text) {
     words = entry.words().list()
     opcode = processor.parse_opcode(line, words[0])
     if by_opcode[Int(opcode)] is not none {
@@ -23,7 +23,7 @@ pub fn parse(text: Str) -> Costs {
     }
 
     by_opcode[Int(opcode)] = parse_cost(line, opcode, words[1..])
-  })
+  }
 
   Costs { by_opcode }
 }

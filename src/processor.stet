@@ -6,16 +6,17 @@
 import ./source { Mistake }
 
 // How an instruction is written, which also decides where control goes after it.
-pub table Form | operands: Str {
-  bare         | ""
-  register     | "rD, rA"
-  constant     | "rD, NUMBER"
-  arithmetic   | "rD, rA, rB"
-  offset       | "rD, rA, NUMBER"
-  branch       | "rA, rB, LABEL"
-  jump         | "LABEL"
-  call         | "FUNCTION"
-  ret          | ""
+// `leading_registers` counts the operands before the last one.
+pub table Form | operands: Str    | leading_registers: Size {
+  bare         | ""               | 0
+  register     | "rD, rA"         | 1
+  constant     | "rD, NUMBER"     | 1
+  arithmetic   | "rD, rA, rB"     | 2
+  offset       | "rD, rA, NUMBER" | 2
+  branch       | "rA, rB, LABEL"  | 2
+  jump         | "LABEL"          | 0
+  call         | "FUNCTION"       | 0
+  ret          | ""               | 0
 }
 
 pub table Opcode | form: Form {

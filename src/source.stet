@@ -6,13 +6,20 @@ pub data Mistake { line: Size, message: Text }
 // A whole number that isn't negative: cycles, repeats or calls.
 pub type Count = Int where it >= 0
 
-// Calls `handle` with the number and the text of each line that has more than a comment.
-pub fn each_entry<E>(text: Str, handle: fn(Size, Str) fails E) {
-  var line: Size = 0
-  for whole_line in text.trim_prefix("\u{feff}").split('\n') {
-    line += 1
-    entry = whole_line.cut(';').0.trim()
-    if not entry.is_empty() { handle(line, entry) }
+// Gives the number and the text of each line that has more than a comment.
+pub type Entries { rest: Str?, line: Size = 0 }
+
+pub fn entries(text: Str) -> Entries { Entries { rest: text.trim_prefix("\u{feff}") } }
+
+pub Entries is Iterator {
+  fn next(edit self) -> (Size, Str)? {
+    loop {
+      (whole_line, rest) = (try @rest).cut('\n')
+      @rest = rest
+      @line += 1
+      entry = whole_line.cut(';').0.trim()
+      if not entry.is_empty() { return (@line, entry) }
+    }
   }
 }
 

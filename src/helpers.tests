@@ -1,0 +1,7 @@
+import ./assembly
+import ./costs
+import ./firmware { Firmware }
+
+pub const cost_table = "nop 1\nli 1\nadd 1\nld 2\nmul 10\ndiv 100\nbeq 1 3\njmp 2\ncall 4\nret 5\n"
+
+pub fn assembled(text: Str) -> Firmware { assembly.parse(text, costs.parse(cost_table)) }
