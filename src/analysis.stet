@@ -1,0 +1,117 @@
+// Times a routine and each function that it can reach, callees first, or says why it has no bound.
+import ./control_flow { Graph }
+import ./firmware { Firmware, Function, Instruction }
+import ./loops { Nest, SecondEntrance }
+import ./source { Count }
+import ./timing { Timing, TooLong }
+
+pub type Cause = no_limit | no_way_out | second_entrance | shared_head | recursion | too_long
+
+// Something that prevents a bound, at one instruction of one function.
+pub data Obstacle { function: Size, at: Size, cause: Cause }
+
+pub data Analysis {
+  bound: Count,
+  // By each function's position in the firmware. One that the routine can't reach has none.
+  timings: List<Timing?>,
+  // The functions that it can reach, each before any that it calls.
+  callers_first: List<Size>,
+}
+
+pub data NoBound { obstacles: List<Obstacle> }
+
+// It reports every loop that lacks a limit, and not just the first, in the order of the source.
+pub fn analyze(firmware: Firmware, routine: Size) -> Analysis {
+  var obstacles = List<Obstacle>(), timings = List<Timing?>.filled(firmware.functions.size, none)
+  reached = callees_first(firmware.functions, routine, edit obstacles)
+  for Reached { function, graph, .. } in reached {
+    code = firmware.functions[function].code
+    nest = Nest.of(graph) catch SecondEntrance { head } {
+      obstacles.push(Obstacle { function, at: head, cause: :second_entrance })
+      continue
+    }
+
+    obstacles.append(obstacles_in_loops(function, code, graph, nest))
+    if not obstacles.is_empty() { continue }
+    timings[function] = Timing.of(code, graph, nest, timings) catch TooLong { at } {
+      obstacles.push(Obstacle { function, at, cause: :too_long })
+      continue
+    }
+  }
+
+  if not obstacles.is_empty() {
+    obstacles.sort_by(obstacle => (obstacle.function, obstacle.at))
+    fail NoBound { obstacles }
+  }
+
+  bound = timings[routine]?.bound else panic("the routine is timed last")
+  Analysis { bound, timings, callers_first: reached.map(each => each.function).reversed() }
+}
+
+// `searched` is how many of the function's instructions have been searched for calls.
+type Reached { function: Size, graph: Graph, searched: Size = 0 }
+type Progress = unseen | open | done
+
+// The search keeps its own stack, since calls may nest to any depth.
+fn callees_first(
+  functions: [Function],
+  routine: Size,
+  edit obstacles: List<Obstacle>,
+) -> List<Reached> {
+  var progress = List.filled(functions.size, Progress.unseen), finished = List<Reached>()
+  var stack: List<Reached> = [
+    Reached { function: routine, graph: Graph.of(functions[routine].code) },
+  ]
+  progress[routine] = :open
+  while edit stack.last() is some(caller) {
+    function = caller.function
+    at = caller.graph.order.get(caller.searched) else {
+      progress[function] = :done
+      finished.push(stack.remove(stack.size - 1))
+      continue
+    }
+
+    caller.searched += 1
+    :call(callee) = functions[function].code[at].flow else continue
+    match progress[callee] {
+      :unseen => {
+        progress[callee] = :open
+        stack.push(Reached { function: callee, graph: Graph.of(functions[callee].code) })
+      }
+      :open => obstacles.push(Obstacle { function, at, cause: :recursion })
+      :done => {}
+    }
+  }
+
+  finished
+}
+
+fn obstacles_in_loops(
+  function: Size,
+  code: [Instruction],
+  graph: Graph,
+  nest: Nest,
+) -> List<Obstacle> {
+  can_return = graph.can_return(code)
+  nest.loops.filter_map(found => {
+    at = found.head
+    cause: Cause = if not can_return[at] {
+      :no_way_out
+    } else if has_two_names(code, graph, at) {
+      :shared_head
+    } else if code[at].limit is none {
+      :no_limit
+    } else {
+      return none
+    }
+
+    Obstacle { function, at, cause }
+  })
+}
+
+// Jumps back to one instruction by two labels were meant as two loops. The graph shows only one,
+// so one limit would quietly stand for both.
+fn has_two_names(code: [Instruction], graph: Graph, head: Size) -> Bool {
+  jumps = graph.edges_into(head).filter(edge => edge.is_taken and graph.closes_cycle(edge))
+  jumps.any(edge => code[edge.from].destination != code[jumps[0].from].destination)
+}

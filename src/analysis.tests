@@ -1,0 +1,64 @@
+import ./helpers { limited }
+
+// Analyzes the first function. The costs are: nop 1, beq 1 or 3 if taken, jmp 2, call 4 and ret 5.
+fn outcome(text: Str, limits: Str = "") -> Text {
+  firmware = limited(text, limits)
+  analysis = analyze(firmware, 0) catch e {
+    return e.obstacles
+      .map(each => {
+        "{each.cause.name} at {firmware.functions[each.function].code[each.at].line}"
+      })
+      .join(", ")
+  }
+
+  "{analysis.bound}"
+}
+
+test "a call costs its own cycles and the callee's bound, each time that it's made" {
+  text = "func f\na: call g\nbeq r0, r0, a\ncall g\nret\nfunc g\nb: beq r0, r0, b\nret"
+  call = 4 + (2 * 3 + 1 + 5)
+  expect outcome(text, "f.a 3\ng.b 2") == "{3 * (call + 3) + call + 1 + call + 5}"
+}
+
+test "2^50 calls are counted without being listed" {
+  var text = ""
+  for level in 0..50 {
+    text += "func f{level}\ncall f{level + 1}\ncall f{level + 1}\nret\n"
+  }
+
+  expect outcome(text + "func f50\nret") == "{13 * ((1 << 50) - 1) + 5 * (1 << 50)}"
+}
+
+test "every loop without a limit is reported, in callees too" {
+  text = "func f\na: call g\nb: beq r0, r0, b\nbeq r0, r0, a\nret\nfunc g\nc: beq r0, r0, c\nret"
+  expect outcome(text) == "no_limit at 2, no_limit at 3, no_limit at 7"
+  expect outcome(text, "f.a 1\nf.b 1") == "no_limit at 7"
+}
+
+test "a loop without a limit counts even inside one that never repeats" {
+  text = "func f\na: beq r0, r0, out\nb: beq r0, r0, b\njmp a\nout: ret"
+  expect outcome(text, "f.a 0") == "no_limit at 3"
+}
+
+test "what the routine can't reach doesn't matter" {
+  expect outcome("func f\nret\na: call g\njmp a\nfunc g\ncall g\nb: jmp b") == "5"
+}
+
+test "a limit doesn't excuse a loop that can't be left" {
+  expect outcome("func f\nbeq r0, r0, halt\nret\nhalt: jmp halt", "f.halt 3") == "no_way_out at 4"
+}
+
+test "two loops can't share one head and one limit" {
+  text = "func f\nouter:\ninner: nop\nbeq r0, r0, inner\nbeq r0, r0, outer\nret"
+  expect outcome(text, "f.inner 3") == "shared_head at 3"
+  expect outcome("func f\nbeq r0, r0, skip\nskip: a: beq r0, r0, a\nret", "f.a 1") == "12"
+}
+
+expect outcome("func f\ncall f\nret") == "recursion at 2"
+expect outcome("func f\ncall g\nret\nfunc g\nbeq r0, r0, a\ncall f\na: ret") == "recursion at 6"
+
+expect outcome("func f\nbeq r0, r0, b\na: nop\nb: beq r0, r0, a\nret", "f.a 1\nf.b 1")
+  == "second_entrance at 4"
+
+expect outcome("func f\ncall g\nret\nfunc g\na: beq r0, r0, a\nret", "g.a 9223372036854775807")
+  == "too_long at 5"
