@@ -1,4 +1,5 @@
 import ./helpers { limited }
+import ./model
 
 // Analyzes the first function. The costs are: nop 1, beq 1 or 3 if taken, jmp 2, call 4 and ret 5.
 fn outcome(text: Str, limits: Str = "") -> Text {
@@ -62,3 +63,41 @@ expect outcome("func f\nbeq r0, r0, b\na: nop\nb: beq r0, r0, a\nret", "f.a 1\nf
 
 expect outcome("func f\ncall g\nret\nfunc g\na: beq r0, r0, a\nret", "g.a 9223372036854775807")
   == "too_long at 5"
+
+// Returns the analysis, if there's a bound.
+fn compare_with_model(seed: u64) -> Analysis? {
+  sample = model.random_sample(seed)
+  analysis = analyze(
+    limited(sample.firmware_text(), sample.limits_text()),
+    0,
+  ) catch NoBound { .. } {
+    expect not sample.has_bound(0)
+    return none
+  }
+
+  expect sample.has_bound(0)
+  expect analysis.bound == sample.longest(0)
+  analysis
+}
+
+test "the bound is the costliest of all paths" (seed: u64) { _ = compare_with_model(seed) }
+
+test "the same on fixed samples, of which many have nested loops or calls" {
+  set_time_limit(120s)
+  var refused = 0, with_nested_loops = 0, with_calls = 0
+  for seed in 0..20_000 {
+    analysis = compare_with_model(u64(seed)) else {
+      refused += 1
+      continue
+    }
+
+    Timing { marks, .. } = analysis.timings[0] else panic("the routine is timed")
+    if marks.any(each => each is some(mark) and mark.repeat > 0 and mark.enclosing is not none) {
+      with_nested_loops += 1
+    }
+
+    if analysis.callers_first.size > 1 { with_calls += 1 }
+  }
+
+  expect refused > 1000 and with_nested_loops > 1000 and with_calls > 1000
+}
