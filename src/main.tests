@@ -4,6 +4,7 @@ import server/scenarios { CommandResult, run_command, start_command, write_file 
 const pivot_asm: [u8] = embed "../example/pivot.asm"
 const pivot_costs: [u8] = embed "../example/pivot.costs"
 const pivot_limits: [u8] = embed "../example/pivot.limits"
+const pivot_report: [u8] = embed "../example/pivot.report"
 
 fn with_example(scene: fn()) {
   files: List<(Str, [u8])> = [("asm", pivot_asm), ("costs", pivot_costs), ("limits", pivot_limits)]
@@ -36,6 +37,12 @@ test "a routine passes at its bound, and fails a cycle below it" with scenarios 
         Deadline  1,923  cycles
         Margin       -1  cycles
       """)
+  })
+}
+
+test "the example's whole report" with scenarios {
+  with_example(() => {
+    expect check_towers(2000) == CommandResult { stdout: pivot_report.utf8_lossy() }
   })
 }
 
@@ -111,5 +118,23 @@ test "a reader that goes away ends the tool with 141" with scenarios {
     process = start_command("asm drive_motor --costs costs --deadline 99")
     process.close_output()
     expect process.wait_for_exit(1m) == 141
+  })
+}
+
+// Changes one byte of one of the three inputs, or cuts the input short there.
+test "a damaged input gives a report or a refusal, and never a crash" (position: u16, new_byte: u8?)
+    with scenarios {
+  name = each("asm", "costs", "limits")
+  with_example(() => {
+    var input = scenarios.read_file_bytes(name) else panic("the example has this file")
+    at = Int(position) % input.size
+    if new_byte is some(byte) { input[at] = byte } else { input.truncate(at) }
+    write_file(name, input)
+    result = check_towers(2000)
+    match result.exit_code {
+      0 => expect result.stdout.starts_with("PASS") and result.stderr == ""
+      1 => expect result.stdout.starts_with("FAIL") and result.stderr == ""
+      else => expect result.exit_code == 2 and result.stdout == "" and result.stderr != ""
+    }
   })
 }

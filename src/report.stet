@@ -2,29 +2,93 @@
 import unicode
 import ./analysis { Analysis, Obstacle }
 import ./firmware { Firmware, Function }
+import ./route { Leg, Part, Route }
 import ./source { Count }
 import ./verdict { Verdict }
 
 pub fn render(firmware: Firmware, routine: Size, deadline: Count, verdict: Verdict) -> Text {
   name = firmware.functions[routine].name
   match verdict {
-    :passes(timed) => "PASS: {name} meets its deadline\n" + details(timed, deadline)
-    :too_slow(timed) => "FAIL: {name} can miss its deadline\n" + details(timed, deadline)
+    :passes(timed) =>
+      "PASS: {name} meets its deadline\n" + details(firmware, routine, timed, deadline)
+    :too_slow(timed) =>
+      "FAIL: {name} can miss its deadline\n" + details(firmware, routine, timed, deadline)
     :no_bound(obstacles) =>
       "FAIL: {name} has no bound\n" + obstacles.map(each => explain(firmware, each)).join("")
   }
 }
 
-fn details(timed: Analysis, deadline: Count) -> Text {
-  rows: [(Str, Int); 3] = [
-    ("Bound", timed.bound),
-    ("Deadline", deadline),
-    ("Margin", deadline - timed.bound),
-  ]
+fn details(firmware: Firmware, routine: Size, timed: Analysis, deadline: Count) -> Text {
+  costliest = Route.of(firmware, routine, timed)
+  var text = summary(timed.bound, deadline)
+  text.add("\nCostliest route\n")
+  width = timed.bound.with_commas().size
+  for part in costliest.parts { add_part(edit text, firmware, part, width) }
+  text.add("\nBreakdown\n")
+  text.add(breakdown(firmware, costliest))
+  text
+}
+
+fn summary(bound: Count, deadline: Count) -> Text {
+  rows = [("Bound", bound), ("Deadline", deadline), ("Margin", deadline - bound)]
   unicode.format_table(
     rows.map(((title, cycles)) => ["  {title}", cycles.with_commas(), "cycles"]),
     [:left, :right],
   )
+}
+
+fn add_part(edit text: Text, firmware: Firmware, part: Part, width: Size) {
+  function = firmware.functions[part.function]
+  unit = if part.head is none { "call" } else { "repeat" }
+  cycles = part.steps.sum(step => step.cycles)
+  text.add("  One {unit} of {part_name(firmware, part)}: {cycles.with_noun("cycle")}\n")
+  for step in part.steps {
+    text.add("    {step.cycles.with_commas().pad_start(width)}  ")
+    add_leg(edit text, firmware, function, step.leg)
+    text.add("\n")
+  }
+}
+
+fn add_leg(edit text: Text, firmware: Firmware, function: Function, leg: Leg) {
+  match leg {
+    :stretch(stretch) => {
+      (first, last) = (function.code[stretch.first], function.code[stretch.last])
+      if stretch.first == stretch.last {
+        text.add("line {first.line}")
+      } else {
+        text.add("lines {first.line}-{last.line}")
+      }
+
+      if stretch.is_taken { text.add(", jumping to {last.destination}") }
+      if last.flow is :ret { text.add(", returning") }
+    }
+    :inside_call(callee) => text.add("inside {firmware.functions[callee].name}")
+    :repeats(head, count, cycles_each) => text.add(
+      "{count.with_noun("repeat")} of {loop_name(function, head)}, at {cycles_each.with_commas()} each"
+    )
+  }
+}
+
+// The last row is the bound, and not a sum of the rows above it. A Route's claim says that they
+// agree.
+fn breakdown(firmware: Firmware, costliest: Route) -> Text {
+  var rows: List<List<Text>> = [["  Part", "Runs", "Own cycles", "Total"]]
+  for part in costliest.parts {
+    rows.push([
+      "  {part_name(firmware, part)}",
+      part.runs.with_commas(),
+      part.own_cycles.with_commas(),
+      (part.runs * part.own_cycles).with_commas(),
+    ])
+  }
+
+  rows.push(["  Bound", "", "", costliest.bound.with_commas()])
+  unicode.format_table(rows, [:left, :right, :right, :right])
+}
+
+fn part_name(firmware: Firmware, part: Part) -> Text {
+  function = firmware.functions[part.function]
+  if part.head is some(head) { loop_name(function, head) } else { function.name }
 }
 
 fn explain(firmware: Firmware, obstacle: Obstacle) -> Text {

@@ -1,0 +1,44 @@
+import ./helpers { limited }
+import ./model
+
+fn number(word: Str) -> Int {
+  word.replace(",", "").to_int() else panic("'{word}' isn't a number")
+}
+
+// Reads the numbers back from the text, as a person who checks the report would.
+fn check_printed_sums(seed: u64, deadline: Count) {
+  sample = model.random_sample(seed)
+  firmware = limited(sample.firmware_text(), sample.limits_text())
+  text = render(firmware, 0, deadline, verdict.judge(firmware, 0, deadline))
+  if not sample.has_bound(0) {
+    expect text.starts_with("FAIL: f0 has no bound\n  line ")
+    return
+  }
+
+  bound = sample.longest(0)
+  [top, middle, bottom] = text.split_text("\n\n") else panic("a report has three sections")
+  expect top.starts_with(if bound <= deadline { "PASS" } else { "FAIL" })
+  expect top.lines()[1..].map(line => number(line.words().list()[1]))
+    == [bound, deadline, deadline - bound]
+
+  for position, part in middle.split_text("\n  One ")[1..] {
+    lines = part.lines().map(line => line.words().list())
+    total = number(lines[0][3])
+    expect lines[1..].sum(words => number(words[0])) == total
+    if position == 0 { expect total == bound }
+  }
+
+  rows = bottom.lines()[2..].map(line => line.words().list()[1..].map(word => number(word)))
+  parts = rows[..rows.size - 1]
+  expect parts.all(row => row[0] * row[1] == row[2])
+  expect parts.sum(row => row[2]) == bound and rows[rows.size - 1] == [bound]
+}
+
+test "the printed numbers add up" (seed: u64, deadline: Count) {
+  check_printed_sums(seed, deadline)
+}
+
+test "the same on fixed samples" {
+  set_time_limit(120s)
+  for seed in 0..3000 { check_printed_sums(u64(seed), 100) }
+}
