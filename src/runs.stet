@@ -1,0 +1,181 @@
+// What it means for firmware to run, and to respect its limits. The claims are stated in these
+// terms, so this file knows nothing of how the analysis finds loops or times them.
+import ./firmware { Function, Instruction }
+
+// A path from the start of a function, as far as it has got. Each case adds one instruction and its
+// cycles. Registers are ignored, so a branch can always go either way.
+pub spec type Run =
+  | start
+  | step(before: Run, cycles: Int, to: Int)
+  | call(before: Run, cycles: Int, callee: Int, inside: Run)
+  | ret(before: Run, cycles: Int)
+
+// The instructions that a run has passed, with its finished cycles cut out. Coming back to one of
+// them is a repeat of the loop that starts there. That cuts the inner loops out of the trail, so
+// their counts start again.
+pub spec type Trail = empty | visit(before: Trail, at: Int, repeats: Int)
+
+pub spec fn has_visited(trail: Trail, to: Int) -> Bool {
+  trail is :visit(before, at, _) and (at == to or has_visited(before, to))
+}
+
+pub spec fn repeated(trail: Trail, to: Int) -> Trail {
+  :visit(before, at, repeats) = trail else return :empty
+  if at == to { :visit(before, at, repeats + 1) } else { repeated(before, to) }
+}
+
+pub spec fn moved(trail: Trail, to: Int) -> Trail {
+  if has_visited(trail, to) { repeated(trail, to) } else { :visit(trail, to, 0) }
+}
+
+// The instruction that's next, or -1 if the trail is empty.
+pub spec fn position(trail: Trail) -> Int {
+  if trail is :visit(_, at, _) { at } else { -1 }
+}
+
+// It's empty once the function has returned, and while it waits for a call, so nothing can follow.
+pub spec fn trail_of(run: Run) -> Trail {
+  match run {
+    :start => :visit(:empty, 0, 0)
+    :step(before, _, to) => moved(trail_of(before), to)
+    :call(before, _, _, inside) => if inside is :ret(_, _) {
+      moved(trail_of(before), position(trail_of(before)) + 1)
+    } else {
+      :empty
+    }
+    :ret(_, _) => :empty
+  }
+}
+
+pub spec fn cycles_of(run: Run) -> Int {
+  match run {
+    :start => 0
+    :step(before, cycles, _) | :ret(before, cycles) => cycles_of(before) + cycles
+    :call(before, cycles, _, inside) => cycles_of(before) + cycles + cycles_of(inside)
+  }
+}
+
+pub spec fn code_of(functions: [Function], function: Int) -> [Instruction] {
+  if 0 <= function < functions.size { functions[function].code } else { [] }
+}
+
+pub spec fn can_step(instruction: Instruction, at: Int, cycles: Int, to: Int) -> Bool {
+  falls_through = to == at + 1 and cycles == instruction.cost.cycles
+  match instruction.flow {
+    :next => falls_through
+    :jump(target) => to == target and cycles == instruction.cost.cycles_if_taken
+    :branch(target) =>
+      falls_through or (to == target and cycles == instruction.cost.cycles_if_taken)
+    :call(_) | :ret => false
+  }
+}
+
+// Each step is one that the firmware can take, at the cost that the table gives it.
+pub spec fn is_run(functions: [Function], function: Int, run: Run) -> Bool {
+  code = code_of(functions, function)
+  match run {
+    :start => true
+    :step(before, cycles, to) => {
+      at = position(trail_of(before))
+      is_run(functions, function, before)
+        and 0 <= at < code.size
+        and can_step(code[at], at, cycles, to)
+    }
+    :call(before, cycles, callee, inside) => {
+      at = position(trail_of(before))
+      is_run(functions, function, before)
+        and 0 <= at < code.size
+        and code[at].flow is :call(named)
+        and named == callee
+        and cycles == code[at].cost.cycles
+        and is_run(functions, callee, inside)
+    }
+    :ret(before, cycles) => {
+      at = position(trail_of(before))
+      is_run(functions, function, before)
+        and 0 <= at < code.size
+        and code[at].flow is :ret
+        and cycles == code[at].cost.cycles
+    }
+  }
+}
+
+pub spec fn limit_at(code: [Instruction], at: Int) -> Int? {
+  if 0 <= at < code.size and code[at].limit is some(limit) { limit } else { none }
+}
+
+// No loop ever repeats more often than its limit, here or in a call. A loop without one is free.
+pub spec fn respects_limits(functions: [Function], function: Int, run: Run) -> Bool {
+  if trail_of(run) is :visit(_, at, repeats)
+      and limit_at(code_of(functions, function), at) is some(limit)
+      and repeats > limit {
+    return false
+  }
+
+  match run {
+    :start => true
+    :step(before, _, _) | :ret(before, _) => respects_limits(functions, function, before)
+    :call(before, _, callee, inside) =>
+      respects_limits(functions, function, before) and respects_limits(functions, callee, inside)
+  }
+}
+
+// At some point the run repeats a loop that has no limit, here or in a call.
+pub spec fn meets_unlimited_loop(functions: [Function], function: Int, run: Run) -> Bool {
+  if trail_of(run) is :visit(_, at, repeats)
+      and repeats > 0
+      and limit_at(code_of(functions, function), at) is none {
+    return true
+  }
+
+  match run {
+    :start => false
+    :step(before, _, _) | :ret(before, _) => meets_unlimited_loop(functions, function, before)
+    :call(before, _, callee, inside) => meets_unlimited_loop(functions, function, before)
+      or meets_unlimited_loop(functions, callee, inside)
+  }
+}
+
+// No path from the function's start to its return that respects the limits costs more than
+// `cycles`.
+pub spec fn takes_at_most(functions: [Function], function: Int, cycles: Int) -> Bool {
+  every run: Run {
+    if is_run(functions, function, run)
+        and run is :ret(_, _)
+        and respects_limits(functions, function, run) {
+      cycles_of(run) <= cycles
+    }
+  }
+}
+
+// No path repeats a loop that has no limit, even one that breaks other limits or never returns.
+pub spec fn has_every_limit(functions: [Function], function: Int) -> Bool {
+  every run: Run {
+    if is_run(functions, function, run) { not meets_unlimited_loop(functions, function, run) }
+  }
+}
+
+// Definitions that no run could meet would make any bound true. So this shows that they allow just
+// what they should of `a: beq r0, r1, a` and `ret`, at 1 or 3 cycles and at 4, with a limit of 1.
+pub proof fn one_repeat_is_counted(functions: [Function]) {
+  require functions.size == 1 and functions[0].code.size == 2
+
+  spec code = functions[0].code
+
+  require code[0].flow == :branch(0)
+    and code[0].cost.cycles == 1
+    and code[0].cost.cycles_if_taken == 3
+  require code[1].flow == :ret and code[1].cost.cycles == 4
+
+  claim if code[0].limit == 1 { not takes_at_most(functions, 0, 7) }
+  claim if code[0].limit is none { not has_every_limit(functions, 0) }
+
+  once: Run = :step(:start, 3, 0)
+  out: Run = :step(once, 1, 1)
+  whole: Run = :ret(out, 4)
+  prove trail_of(once) == :visit(:empty, 0, 1)
+  prove trail_of(out) == :visit(:visit(:empty, 0, 1), 1, 0)
+  prove is_run(functions, 0, once) and is_run(functions, 0, out) and is_run(functions, 0, whole)
+  prove cycles_of(whole) == 8
+  prove if code[0].limit == 1 { respects_limits(functions, 0, whole) }
+}
