@@ -38,6 +38,13 @@ fn located(file: cli.File, mistake: Mistake) -> Failure {
 
 // Prints the report, and returns whether the routine passes.
 fn run(options: Options) -> Bool {
+  // It's true only if the routine was judged to pass, against the deadline that the user gave.
+  claim if succeeds and result {
+    any verdict.judge(_, _, deadline) returned judged {
+      deadline == options.deadline and judged is :passes(_)
+    }
+  }
+
   cost_table = costs.parse(read(options.costs)) catch Mistake(e) { fail located(options.costs, e) }
   text = read(options.firmware)
   var firmware = assembly.parse(text, cost_table) catch e { fail located(options.firmware, e) }

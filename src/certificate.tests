@@ -1,0 +1,26 @@
+// That the check rejects every wrong bound is proved. These show that it accepts the right ones.
+import ./analysis { NoBound }
+import ./helpers { limited }
+import ./model
+
+test "the analysis's bound is confirmed, and no longer is with a cycle taken off" {
+  set_time_limit(120s)
+  for seed in 0..10_000 {
+    sample = model.random_sample(u64(seed))
+    firmware = limited(sample.firmware_text(), sample.limits_text())
+    timed = analysis.analyze(firmware, 0) catch NoBound { .. } { continue }
+    expect confirms(firmware.functions, timed.timings, 0, timed.bound)
+
+    var lowered = copy timed.timings
+    edit timing = lowered[0] else panic("the routine is timed")
+    timing.bound -= 1
+    expect not confirms(firmware.functions, lowered, 0, timed.bound - 1)
+  }
+}
+
+test "a bound isn't confirmed for a higher limit, or for none" {
+  text = "func f\na: call g\nbeq r0, r0, a\nret\nfunc g\nb: beq r0, r0, b\nret"
+  timed = analysis.analyze(limited(text, "f.a 0\ng.b 2"), 0)
+  changed = limited(text, each("f.a 1\ng.b 2", "f.a 0\ng.b 3", "f.a 0", "g.b 2"))
+  expect not confirms(changed.functions, timed.timings, 0, timed.bound)
+}
