@@ -1,0 +1,63 @@
+#!/bin/sh
+# Runs the built program, $PROGRAM, on firmware that's very long or very deep, and compares each
+# bound with one that's worked out by hand.
+set -eu
+
+printf 'nop 1\nmul 10\nbeq 1 3\njmp 2\ncall 4\nret 5\n' > costs
+
+# Checks that f0 in NAME.asm passes with no margin at the given bound, and that its breakdown adds up.
+expect_bound() {
+  touch "$1.limits"
+  "$PROGRAM" "$1.asm" f0 --costs costs --limits "$1.limits" --deadline "$2" > "$1.out"
+  grep -q '^  Margin  *0  cycles$' "$1.out" || { echo "$1: expected $2"; head -4 "$1.out"; exit 1; }
+  sum=$(sed '1,/^Breakdown/d' "$1.out" | tr -d , | awk '
+    NR > 1 && NF == 4 { sum += $4 }
+    END { printf "%.0f", sum }')
+  [ "$sum" = "$2" ] || { echo "$1: the breakdown adds up to $sum, and not $2"; exit 1; }
+}
+
+# One function of a million instructions, with 2^500000 paths.
+n=500000
+awk -v n=$n 'BEGIN {
+  print "func f0"
+  for (i = 0; i < n; i++) printf "l%d: beq r1, r2, l%d\nmul r1, r1, r2\n", i, i + 1
+  printf "l%d: ret\n", n
+}' > branches.asm
+expect_bound branches $((n * 11 + 5))
+
+# Calls that nest 200,000 deep, with a loop in each function.
+n=200000
+awk -v n=$n 'BEGIN {
+  for (i = 0; i < n; i++) {
+    printf "func f%d\na: mul r1, r1, r2\nbeq r1, r2, a\ncall f%d\nret\n", i, i + 1
+    printf "f%d.a 7\n", i > "calls.limits"
+  }
+  printf "func f%d\nret\n", n
+}' > calls.asm
+expect_bound calls $((n * (7 * 13 + 11 + 4 + 5) + 5))
+
+# Loops that nest 200,000 deep, and repeat once each.
+awk -v n=$n 'BEGIN {
+  print "func f0"
+  for (i = 0; i < n; i++) {
+    printf "top%d: beq r1, r2, end%d\n", i, i
+    printf "f0.top%d 1\n", i > "loops.limits"
+  }
+  for (i = n - 1; i >= 0; i--) printf "jmp top%d\nend%d:\n", i, i
+  print "ret"
+}' > loops.asm
+expect_bound loops $((n * 6 + 5))
+
+# The slowest shape: 3,000 jumps that each leave 3,000 loops at once.
+n=3000
+awk -v n=$n 'BEGIN {
+  print "func f0"
+  for (i = 0; i < n; i++) {
+    printf "top%d: nop\n", i
+    printf "f0.top%d 0\n", i > "exits.limits"
+  }
+  for (i = 0; i < n; i++) print "beq r1, r2, top0"
+  for (i = n - 1; i >= 0; i--) printf "beq r1, r2, top%d\n", i
+  print "ret"
+}' > exits.asm
+expect_bound exits $((n * 3 + 5))
