@@ -17,8 +17,6 @@ pub fn confirms(functions: [Function], timings: [Timing?], routine: Size, bound:
   if timings.size != functions.size or routine >= timings.size { return false }
   if timings[routine]?.bound != bound { return false }
   for function, timed in timings {
-    invariant every earlier in 0..function { function_holds(functions, timings, earlier) }
-
     if timed is some(timing) and not check_function(functions[function].code, timing, timings) {
       return false
     }
@@ -35,8 +33,6 @@ fn check_function(code: [Instruction], timing: Timing, timings: [Timing?]) -> Bo
   start = timing.marks[0] else return false
   if start.enclosing is not none or start.arrival < paid_on_entry(code[0], start) { return false }
   for at in 0..code.size {
-    invariant every earlier in 0..at { instruction_holds(code, timing, timings, earlier) }
-
     if not check_instruction(code, timing, timings, at) { return false }
   }
 
@@ -92,8 +88,6 @@ fn check_within(marks: [Mark?], at: Size, head: Size) -> Bool {
 
   var inner = at
   while inner != head {
-    invariant if is_within(marks, inner, head) { is_within(marks, at, head) }
-
     if inner >= marks.size { return false }
     mark = marks[inner] else return false
     outer = mark.enclosing else return false

@@ -168,13 +168,16 @@ proof fn edge_is_paid_for(code: [Instruction], marks: [Mark?], trail: Trail, to:
   }
 
   from = runs.position(trail)
-  prove runs.has_visited(trail, from)
-  prove credit_at(runs.limit_at(code, to), 0, repeat_at(marks, to)) >= 0
   if runs.has_visited(trail, to) {
+    // Its arrival is too early for the edge to go on to it, so the check took the edge as a repeat.
     visited_is_earlier(code, marks, trail, to)
     repeat_uses_credit(code, marks, trail, to)
   } else {
+    // The check can't have taken the edge as a repeat, since that loop's head would be on the
+    // trail.
     if is_within(marks, from, to) { heads_are_visited(code, marks, trail, from, to) }
+
+    // So the trail grows, and it already has the head of the loop around the new instruction.
     if mark_at(marks, to) is some(target) and target.enclosing is some(head) {
       heads_are_visited(code, marks, trail, from, head)
     }
@@ -208,18 +211,15 @@ proof fn run_is_covered(
 
   marks = timing.marks
   prove function_holds(functions, timings, function)
-  prove timing_holds(code, timing, timings)
   if run is :step(before, cycles, to) {
     run_is_covered(functions, timings, function, timing, before)
     from = runs.position(runs.trail_of(before))
-    prove instruction_holds(code, timing, timings, from)
     edge_is_paid_for(code, marks, runs.trail_of(before), to, arrival_at(marks, from) + cycles)
   }
 
   if run is :call(before, cycles, callee, inside) {
     run_is_covered(functions, timings, function, timing, before)
     from = runs.position(runs.trail_of(before))
-    prove instruction_holds(code, timing, timings, from)
     prove timing_at(timings, callee) is not none
     if timing_at(timings, callee) is some(called) {
       run_is_covered(functions, timings, callee, called, inside)
@@ -233,10 +233,7 @@ proof fn run_is_covered(
     }
   }
 
-  if run is :ret(before, _) {
-    run_is_covered(functions, timings, function, timing, before)
-    prove instruction_holds(code, timing, timings, runs.position(runs.trail_of(before)))
-  }
+  if run is :ret(before, _) { run_is_covered(functions, timings, function, timing, before) }
 }
 
 proof fn bounds_hold(functions: [Function], timings: [Timing?], routine: Int, bound: Int) {
