@@ -15,3 +15,21 @@
 4. A loop without a limit prevents a pass.
 5. The printed route is a real path that respects the limits, and it costs exactly the bound.
 6. A mistake in an input is refused with its line, and is never guessed at.
+
+## Other rules
+- A bound that equals the deadline passes. The bound includes the routine's own `ret`, but not the
+  call that starts it.
+- Every instruction takes at least 1 cycle. Costs, limits and the deadline are below 2^63.
+- If a repeat or a path takes 2^63 cycles or more, the routine has no bound, even where a limit of 0
+  would rule that path out.
+- Loops and recursion that the routine can't reach don't matter, but the whole of each file has to be
+  well formed.
+- A limit on a label where no loop starts has no effect. One on a label that doesn't exist is a
+  mistake, and so is a second limit for one instruction.
+- A loop starts where it's entered. If the code jumps over the body to a test at the bottom, the
+  limit goes on the test's label.
+- Every way back to a loop's label counts against its one limit, so nested loops need a label each.
+- If jumps go back to one instruction by two different labels, the routine has no bound, since one
+  limit would stand for two loops. A `nop` between the labels separates them.
+- A loop that can't be left, such as `halt: jmp halt`, prevents a pass even if it has a limit.
+- If several routes tie, one is shown, and it's the same one each time.
