@@ -29,7 +29,8 @@
 - A loop starts where it's entered. If the code jumps over the body to a test at the bottom, the
   limit goes on the test's label.
 - Every way back to a loop's label counts against its one limit, so nested loops need a label each.
-- If jumps go back to one instruction by two different labels, the routine has no bound, since one
-  limit would stand for two loops. A `nop` between the labels separates them.
+- If an instruction has several labels, and the ways back to it don't all name the same one, the
+  routine has no bound, since one limit would stand for two loops. Falling through names none, so it
+  differs from any jump. A `nop` between the labels separates the loops.
 - A loop that can't be left, such as `halt: jmp halt`, prevents a pass even if it has a limit.
 - If several routes tie, one is shown, and it's the same one each time.

@@ -109,9 +109,12 @@ fn obstacles_in_loops(
   })
 }
 
-// Jumps back to one instruction by two labels were meant as two loops. The graph shows only one,
-// so one limit would quietly stand for both.
+// Ways back to one instruction by two labels were meant as two loops. The graph shows only one, so
+// one limit would quietly stand for both. Falling through names no label, so it could mean any.
 fn has_two_names(code: [Instruction], graph: Graph, head: Size) -> Bool {
-  jumps = graph.edges_into(head).filter(edge => edge.is_taken and graph.closes_cycle(edge))
-  jumps.any(edge => code[edge.from].destination != code[jumps[0].from].destination)
+  if not code[head].has_several_labels { return false }
+  names = graph.edges_into(head)
+    .filter(edge => graph.closes_cycle(edge))
+    .map(edge => if edge.is_taken { code[edge.from].destination } else { "" })
+  names.any(name => name != names[0])
 }

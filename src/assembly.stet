@@ -14,11 +14,11 @@ const name_bytes = ascii_set_where(c => c is 'a'..='z' | 'A'..='Z' | '0'..='9' |
 
 // In the result, every edge leads to an instruction, and every call to a function.
 pub fn parse(text: Str, costs: Costs) -> Firmware {
-  var firmware = Firmware { functions: [], by_name: Map() }, label: Str = ""
+  var firmware = Firmware { functions: [], by_name: Map() }, labels = List<Str>()
   for (line, entry) in source.entries(text) {
     if first_word(entry) is ("func", name) {
       start_function(edit firmware, line, name)
-      label = ""
+      labels.clear()
       continue
     }
 
@@ -27,12 +27,13 @@ pub fn parse(text: Str, costs: Costs) -> Firmware {
     var rest = entry
     while rest.cut(':') is (name, some(after)) {
       add_label(edit function, line, name)
-      (label, rest) = (name, after.trim_start())
+      labels.push(name)
+      rest = after.trim_start()
     }
 
     if not rest.is_empty() {
-      function.code.push(parse_instruction(line, label, rest, costs))
-      label = ""
+      function.code.push(parse_instruction(line, labels, rest, costs))
+      labels.clear()
     }
   }
 
@@ -82,7 +83,7 @@ fn is_name(word: Str) -> Bool {
 }
 
 // A destination may be defined further down, so its position is 0 until `link` has run.
-fn parse_instruction(line: Size, label: Str, text: Str, costs: Costs) -> Instruction {
+fn parse_instruction(line: Size, labels: [Str], text: Str, costs: Costs) -> Instruction {
   (mnemonic, operands) = first_word(text)
   opcode = processor.parse_opcode(line, mnemonic)
   cost = costs.get(opcode) else fail Mistake { line, message: "no cost is given for {opcode.name}" }
@@ -99,7 +100,8 @@ fn parse_instruction(line: Size, label: Str, text: Str, costs: Costs) -> Instruc
     :ret => :ret
   }
 
-  Instruction { line, cost, flow, label, destination }
+  label = labels.last() else ""
+  Instruction { line, cost, flow, label, has_several_labels: labels.size > 1, destination }
 }
 
 // Returns the name among the operands, "" if they need no name, or none if they're malformed.

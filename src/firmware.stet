@@ -9,8 +9,9 @@ pub data Instruction {
   line: Size,
   cost: Cost,
   flow: Flow,
-  label: Str,            // Its last label, or "".
-  destination: Str,      // The label or the function that it names, or "".
+  label: Str,  // Its last label, or "".
+  has_several_labels: Bool,  // Each may have been meant as a loop of its own.
+  destination: Str,  // The label or the function that it names, or "".
   limit: Count? = none,  // How often the loop that starts here may repeat, each time it's entered.
 }
 
