@@ -1,5 +1,7 @@
-import ./helpers { limited }
+import ./helpers { limited, loaded }
 import ./model
+import ./processor { Opcode }
+import ./samples
 
 // Analyzes the first function. The costs are: nop 1, beq 1 or 3 if taken, jmp 2, call 4 and ret 5.
 fn outcome(text: Str, limits: Str = "") -> Text {
@@ -97,17 +99,14 @@ expect outcome("func f\ncall g\nret\nfunc g\na: beq r0, r0, a\nret", "g.a 922337
 
 // Returns the analysis, if there's a bound.
 fn compare_with_model(seed: u64) -> Analysis? {
-  sample = model.random_sample(seed)
-  analysis = analyze(
-    limited(sample.firmware_text(), sample.limits_text()),
-    0,
-  ) catch NoBound { .. } {
-    expect not sample.has_bound(0)
+  sample = samples.draw(seed)
+  analysis = analyze(loaded(sample), 0) catch NoBound { .. } {
+    expect not model.has_bound(sample, 0)
     return none
   }
 
-  expect sample.has_bound(0)
-  expect analysis.bound == sample.longest(0)
+  expect model.has_bound(sample, 0)
+  expect analysis.bound == model.longest(sample, 0)
   analysis
 }
 
@@ -131,4 +130,12 @@ test "the same on fixed samples, of which many have nested loops or calls" {
   }
 
   expect refused > 1000 and with_nested_loops > 1000 and with_calls > 1000
+}
+
+test "the samples use every instruction, and branches that are dearer either way" {
+  steps =
+    List.filled_by(200, seed => samples.draw(u64(seed))).flat_map(sample => sample.functions[0])
+  expect Set.of(steps.map(step => step.mnemonic)) == Set.of(Opcode.all.map(each => "{each.name}"))
+  expect steps.count(step => step.price.cycles < step.price.cycles_if_taken) > 100
+  expect steps.count(step => step.price.cycles > step.price.cycles_if_taken) > 100
 }

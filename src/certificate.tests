@@ -1,13 +1,13 @@
 // That the check rejects every wrong bound is proved. These show that it accepts the right ones.
 import ./analysis { NoBound }
-import ./helpers { limited }
-import ./model
+import ./helpers { limited, loaded }
+import ./samples
 
 test "the analysis's bound is confirmed, and no longer is with a cycle taken off" {
   set_time_limit(120s)
   for seed in 0..10_000 {
-    sample = model.random_sample(u64(seed))
-    firmware = limited(sample.firmware_text(), sample.limits_text())
+    sample = samples.draw(u64(seed))
+    firmware = loaded(sample)
     timed = analysis.analyze(firmware, 0) catch NoBound { .. } { continue }
     expect confirms(firmware.functions, timed.timings, 0, timed.bound)
 

@@ -1,86 +1,16 @@
-// A slow and obvious analyzer that tries every path, and random firmware to compare it on. It calls
-// nothing in the real program, and has its own copy of the costs in helpers.tests.
-import random
-
-pub type Op = nop | mul | beq(Int) | jmp(Int) | call(Int) | ret
-
-// Instruction `at` has the label `l{at}`, and function `n` is named `f{n}`.
-pub data Step { op: Op, limit: Int? }
-pub data Sample { functions: List<List<Step>> }
-
-// Jumps go anywhere, so the loops nest, overlap and are left in every way. Faults are kept rare,
-// so that many samples have a bound.
-pub fn random_sample(seed: u64) -> Sample {
-  var rng = random.new(seed), functions = List<List<Step>>()
-  count = 1 + rng.below(3)
-  for function in 0..count {
-    size = 2 + rng.below(9)
-    var steps = List<Step>()
-    for at in 0..size {
-      op: Op = match rng.below(50) {
-        _ if at == size - 1 => if rng.below(6) == 0 { :jmp(rng.below(size)) } else { :ret }
-        0 => :call(rng.below(count))
-        1..=8 if function + 1 < count => :call(function + 1 + rng.below(count - function - 1))
-        9..=11 => :jmp(rng.below(size))
-        12 | 13 => :ret
-        14..=24 => :beq(rng.below(size))
-        25..=34 => :beq(rng.below(at + 1))
-        35..=42 => :mul
-        else => :nop
-      }
-
-      steps.push(Step { op, limit: if rng.below(30) == 0 { none } else { rng.below(4) } })
-    }
-
-    functions.push(steps)
-  }
-
-  Sample { functions }
-}
-
-pub fn Sample.firmware_text(self) -> Text {
-  var text = ""
-  for function, steps in @functions {
-    text += "func f{function}\n"
-    for at, step in steps {
-      text += "l{at}: " + match step.op {
-        :nop => "nop\n"
-        :mul => "mul r1, r1, r1\n"
-        :beq(to) => "beq r0, r1, l{to}\n"
-        :jmp(to) => "jmp l{to}\n"
-        :call(callee) => "call f{callee}\n"
-        :ret => "ret\n"
-      }
-    }
-  }
-
-  text
-}
-
-pub fn Sample.limits_text(self) -> Text {
-  var text = ""
-  for function, steps in @functions {
-    for at, step in steps {
-      if step.limit is some(limit) { text += "f{function}.l{at} {limit}\n" }
-    }
-  }
-
-  text
-}
+// A slow and obvious analyzer that tries every path. It calls nothing in the real program.
+import ./samples { Sample, Step }
 
 // Each place that an instruction can go, and its own cycles if it does.
 pub fn moves(steps: [Step], at: Int) -> List<(Int, Int)> {
+  price = steps[at].price
   match steps[at].op {
-    :nop => [(at + 1, 1)]
-    :mul => [(at + 1, 10)]
-    :beq(to) => [(at + 1, 1), (to, 3)]
-    :jmp(to) => [(to, 2)]
-    :call(_) => [(at + 1, 4)]
+    :plain | :call(_) => [(at + 1, price.cycles)]
+    :branch(to) => [(at + 1, price.cycles), (to, price.cycles_if_taken)]
+    :jump(to) => [(to, price.cycles)]
     :ret => []
   }
 }
-
-pub const ret_cycles = 5
 
 // The instructions that a path has passed, with its finished cycles cut out, and how often it has
 // come back to each.
@@ -95,11 +25,15 @@ pub fn extended(steps: [Step], trail: Trail, to: Int) -> Trail? {
 }
 
 // The cycles of the costliest path through a function, which has to be one that `has_bound`.
-pub fn Sample.longest(self, function: Int) -> Int {
+pub fn longest(sample: Sample, function: Int) -> Int {
   var known = Map<Trail, Int?>()
-  steps = @functions[function]
+  steps = sample.functions[function]
   inside_calls = List.filled_by(steps.size, at => {
-    if steps[at].op is :call(callee) and reachable(steps, 0).has(at) { @longest(callee) } else { 0 }
+    if steps[at].op is :call(callee) and reachable(steps, 0).has(at) {
+      longest(sample, callee)
+    } else {
+      0
+    }
   })
 
   longest_rest(steps, inside_calls, [(0, 0)], edit known) else panic("no path returns")
@@ -112,7 +46,7 @@ fn longest_rest(
   edit known: Map<Trail, Int?>,
 ) -> Int? {
   at = trail[trail.size - 1].0
-  if steps[at].op is :ret { return ret_cycles }
+  if steps[at].op is :ret { return steps[at].price.cycles }
   if known.get(trail) is some(answer) { return answer }
   var totals = List<Int>()
   for (to, cycles) in moves(steps, at) {
@@ -125,12 +59,12 @@ fn longest_rest(
   totals.max()
 }
 
-pub fn Sample.has_bound(self, function: Int, callers: List<Int> = []) -> Bool {
+pub fn has_bound(sample: Sample, function: Int, callers: List<Int> = []) -> Bool {
   if callers.has(function) { return false }
-  steps = @functions[function]
+  steps = sample.functions[function]
   for at in reachable(steps, 0) {
     if not reachable(steps, at).any(end => steps[end].op is :ret) { return false }
-    if steps[at].op is :call(callee) and not @has_bound(callee, callers + [function]) {
+    if steps[at].op is :call(callee) and not has_bound(sample, callee, callers + [function]) {
       return false
     }
   }

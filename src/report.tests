@@ -1,5 +1,6 @@
-import ./helpers { limited }
+import ./helpers { loaded }
 import ./model
+import ./samples
 
 fn number(word: Str) -> Int {
   word.replace(",", "").to_int() else panic("'{word}' isn't a number")
@@ -7,15 +8,15 @@ fn number(word: Str) -> Int {
 
 // Reads the numbers back from the text, as a person who checks the report would.
 fn check_printed_sums(seed: u64, deadline: Count) {
-  sample = model.random_sample(seed)
-  firmware = limited(sample.firmware_text(), sample.limits_text())
+  sample = samples.draw(seed)
+  firmware = loaded(sample)
   text = render(firmware, 0, deadline, verdict.judge(firmware, 0, deadline))
-  if not sample.has_bound(0) {
+  if not model.has_bound(sample, 0) {
     expect text.starts_with("FAIL: f0 has no bound\n  line ")
     return
   }
 
-  bound = sample.longest(0)
+  bound = model.longest(sample, 0)
   [top, middle, bottom] = text.split_text("\n\n") else panic("a report has three sections")
   expect top.starts_with(if bound <= deadline { "PASS" } else { "FAIL" })
   expect top.lines()[1..].map(line => number(line.words().list()[1]))

@@ -1,6 +1,7 @@
 import ./analysis { NoBound }
-import ./helpers { limited }
-import ./model { Sample, Trail }
+import ./helpers { limited, loaded }
+import ./model { Trail }
+import ./samples { Op, Sample }
 
 // Follows a route one instruction at a time, by the model's rules.
 type Replay {
@@ -8,7 +9,7 @@ type Replay {
   parts: List<Part>,
   runs: List<Int>,
   cycles: Int = 0,
-  last_op: model.Op = :nop,
+  last_op: Op = :plain,
 }
 
 fn Replay.follow(edit self, function: Int, head: Size?, edit trail: Trail) {
@@ -39,7 +40,7 @@ fn Replay.execute(edit self, function: Int, at: Int, is_taken: Bool, edit trail:
   @last_op = steps[at].op
   moves = model.moves(steps, at)
   (to, cycles) = (if is_taken { moves.last() } else { moves.first() }) else {
-    @cycles += model.ret_cycles
+    @cycles += steps[at].price.cycles
     trail.clear()
     return
   }
@@ -55,8 +56,8 @@ fn Replay.call(edit self, function: Int) {
 }
 
 fn check_route(seed: u64) {
-  sample = model.random_sample(seed)
-  firmware = limited(sample.firmware_text(), sample.limits_text())
+  sample = samples.draw(seed)
+  firmware = loaded(sample)
   timed = analysis.analyze(firmware, 0) catch NoBound { .. } { return }
   parts = Route.of(firmware, 0, timed).parts
   var replay = Replay { sample, parts, runs: List.filled(parts.size, 0) }
