@@ -100,13 +100,13 @@ expect outcome("func f\ncall g\nret\nfunc g\na: beq r0, r0, a\nret", "g.a 922337
 // Returns the analysis, if there's a bound.
 fn compare_with_model(seed: u64) -> Analysis? {
   sample = samples.draw(seed)
-  analysis = analyze(loaded(sample), 0) catch NoBound { .. } {
-    expect not model.has_bound(sample, 0)
+  analysis = analyze(loaded(sample), sample.routine) catch NoBound { .. } {
+    expect not model.has_bound(sample, sample.routine)
     return none
   }
 
-  expect model.has_bound(sample, 0)
-  expect analysis.bound == model.longest(sample, 0)
+  expect model.has_bound(sample, sample.routine)
+  expect analysis.bound == model.longest(sample, sample.routine)
   analysis
 }
 
@@ -121,7 +121,8 @@ test "the same on fixed samples, of which many have nested loops or calls" {
       continue
     }
 
-    Timing { marks, .. } = analysis.timings[0] else panic("the routine is timed")
+    Timing { marks, .. } =
+      analysis.timings[analysis.callers_first[0]] else panic("the routine is timed")
     if marks.any(each => each is some(mark) and mark.repeat > 0 and mark.enclosing is not none) {
       with_nested_loops += 1
     }
@@ -133,8 +134,9 @@ test "the same on fixed samples, of which many have nested loops or calls" {
 }
 
 test "the samples use every instruction, and branches that are dearer either way" {
-  steps =
-    List.filled_by(200, seed => samples.draw(u64(seed))).flat_map(sample => sample.functions[0])
+  steps = List
+    .filled_by(200, seed => samples.draw(u64(seed)))
+    .flat_map(sample => sample.functions[0].steps)
   expect Set.of(steps.map(step => step.mnemonic)) == Set.of(Opcode.all.map(each => "{each.name}"))
   expect steps.count(step => step.price.cycles < step.price.cycles_if_taken) > 100
   expect steps.count(step => step.price.cycles > step.price.cycles_if_taken) > 100

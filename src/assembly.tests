@@ -1,4 +1,5 @@
-import ./helpers { assembled }
+import ./helpers { assembled, loaded }
+import ./samples { Op }
 
 fn mistake_in(text: Str) -> Text {
   _ = assembled(text) catch e { return "{e.line}: {e.message}" }
@@ -25,6 +26,46 @@ test "labels belong to their function, and a call can come before its function" 
   expect first.code.map(each => each.line) == [3, 4, 5, 6]
   expect first.code.map(each => each.label) == ["again", "", "", "done"]
   expect second.code.map(each => each.flow) == [:next, :jump(1)]
+}
+
+fn op_of(flow: Flow) -> Op {
+  match flow {
+    :next => :plain
+    :branch(to) => :branch(to)
+    :jump(to) => :jump(to)
+    :call(callee) => :call(callee)
+    :ret => :ret
+  }
+}
+
+// This looks at every instruction, even one that can't be reached or isn't on the costliest route.
+fn check_reading(seed: u64) {
+  sample = samples.draw(seed)
+  read = loaded(sample)
+  expect read.functions.size == sample.functions.size
+  for position, listing in sample.functions {
+    function = read.functions[position]
+    expect function.name == listing.name and read.by_name.get(listing.name) == position
+    expect function.code.size == listing.steps.size
+    for at, step in listing.steps {
+      instruction = function.code[at]
+      expect instruction.line == step.line and op_of(instruction.flow) == step.op
+      expect instruction.cost.cycles == step.price.cycles
+      expect instruction.cost.cycles_if_taken == step.price.cycles_if_taken
+      expect instruction.limit == step.limit and instruction.destination == step.destination
+      expect instruction.label == (step.labels.last() else "")
+      expect instruction.has_several_labels == (step.labels.size > 1)
+    }
+  }
+}
+
+test "the three files are read as they were meant, however they're laid out" (seed: u64) {
+  check_reading(seed)
+}
+
+test "the same on fixed samples" {
+  set_time_limit(120s)
+  for seed in 0..3000 { check_reading(u64(seed)) }
 }
 
 test "a branch's two edges have their own costs" {

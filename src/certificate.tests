@@ -8,13 +8,13 @@ test "the analysis's bound is confirmed, and no longer is with a cycle taken off
   for seed in 0..10_000 {
     sample = samples.draw(u64(seed))
     firmware = loaded(sample)
-    timed = analysis.analyze(firmware, 0) catch NoBound { .. } { continue }
-    expect confirms(firmware.functions, timed.timings, 0, timed.bound)
+    timed = analysis.analyze(firmware, sample.routine) catch NoBound { .. } { continue }
+    expect confirms(firmware.functions, timed.timings, sample.routine, timed.bound)
 
     var lowered = copy timed.timings
-    edit timing = lowered[0] else panic("the routine is timed")
+    edit timing = lowered[sample.routine] else panic("the routine is timed")
     timing.bound -= 1
-    expect not confirms(firmware.functions, lowered, 0, timed.bound - 1)
+    expect not confirms(firmware.functions, lowered, sample.routine, timed.bound - 1)
   }
 }
 

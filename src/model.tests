@@ -27,7 +27,7 @@ pub fn extended(steps: [Step], trail: Trail, to: Int) -> Trail? {
 // The cycles of the costliest path through a function, which has to be one that `has_bound`.
 pub fn longest(sample: Sample, function: Int) -> Int {
   var known = Map<Trail, Int?>()
-  steps = sample.functions[function]
+  steps = sample.functions[function].steps
   inside_calls = List.filled_by(steps.size, at => {
     if steps[at].op is :call(callee) and reachable(steps, 0).has(at) {
       longest(sample, callee)
@@ -61,7 +61,7 @@ fn longest_rest(
 
 pub fn has_bound(sample: Sample, function: Int, callers: List<Int> = []) -> Bool {
   if callers.has(function) { return false }
-  steps = sample.functions[function]
+  steps = sample.functions[function].steps
   for at in reachable(steps, 0) {
     if not reachable(steps, at).any(end => steps[end].op is :ret) { return false }
     if steps[at].op is :call(callee) and not has_bound(sample, callee, callers + [function]) {
@@ -69,7 +69,7 @@ pub fn has_bound(sample: Sample, function: Int, callers: List<Int> = []) -> Bool
     }
   }
 
-  cycles_are_limited(steps, [0])
+  cycles_are_limited(steps, [0]) and not has_shared_head(steps)
 }
 
 // Whenever a path comes back to an instruction, that one has a limit and is the only way in.
@@ -79,6 +79,30 @@ fn cycles_are_limited(steps: [Step], path: List<Int>) -> Bool {
     if not path.has(to) { return cycles_are_limited(steps, path + [to]) }
     steps[to].limit is not none and not reachable(steps, 0, avoiding: to).has(at)
   })
+}
+
+// Paths come back to an instruction that has several labels, and not all by the same one.
+fn has_shared_head(steps: [Step]) -> Bool {
+  ways = ways_back(steps, [0])
+  ways.any(((head, label)) => {
+    steps[head].labels.size > 1 and ways.any(other => other.0 == head and other.1 != label)
+  })
+}
+
+// Each instruction that a path can come back to, and the label that it names, if it jumps there.
+fn ways_back(steps: [Step], path: List<Int>) -> List<(Int, Text?)> {
+  at = path[path.size - 1]
+  var ways = List<(Int, Text?)>()
+  for choice, (to, _) in moves(steps, at) {
+    jumps = choice == 1 or steps[at].op is :jump(_)
+    if not path.has(to) {
+      ways += ways_back(steps, path + [to])
+    } else {
+      ways.push((to, if jumps { steps[at].destination } else { none }))
+    }
+  }
+
+  ways
 }
 
 fn reachable(steps: [Step], from: Int, avoiding: Int? = none) -> Set<Int> {

@@ -10,13 +10,14 @@ fn number(word: Str) -> Int {
 fn check_printed_sums(seed: u64, deadline: Count) {
   sample = samples.draw(seed)
   firmware = loaded(sample)
-  text = render(firmware, 0, deadline, verdict.judge(firmware, 0, deadline))
-  if not model.has_bound(sample, 0) {
-    expect text.starts_with("FAIL: f0 has no bound\n  line ")
+  text =
+    render(firmware, sample.routine, deadline, verdict.judge(firmware, sample.routine, deadline))
+  if not model.has_bound(sample, sample.routine) {
+    expect text.starts_with("FAIL: {sample.functions[sample.routine].name} has no bound\n  line ")
     return
   }
 
-  bound = model.longest(sample, 0)
+  bound = model.longest(sample, sample.routine)
   [top, middle, bottom] = text.split_text("\n\n") else panic("a report has three sections")
   expect top.starts_with(if bound <= deadline { "PASS" } else { "FAIL" })
   expect top.lines()[1..].map(line => number(line.words().list()[1]))

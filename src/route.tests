@@ -35,7 +35,7 @@ fn Replay.follow(edit self, function: Int, head: Size?, edit trail: Trail) {
 
 // A `ret` empties the trail.
 fn Replay.execute(edit self, function: Int, at: Int, is_taken: Bool, edit trail: Trail) {
-  steps = @sample.functions[function]
+  steps = @sample.functions[function].steps
   expect trail.last()?.0 == at
   @last_op = steps[at].op
   moves = model.moves(steps, at)
@@ -58,10 +58,10 @@ fn Replay.call(edit self, function: Int) {
 fn check_route(seed: u64) {
   sample = samples.draw(seed)
   firmware = loaded(sample)
-  timed = analysis.analyze(firmware, 0) catch NoBound { .. } { return }
-  parts = Route.of(firmware, 0, timed).parts
+  timed = analysis.analyze(firmware, sample.routine) catch NoBound { .. } { return }
+  parts = Route.of(firmware, sample.routine, timed).parts
   var replay = Replay { sample, parts, runs: List.filled(parts.size, 0) }
-  replay.call(0)
+  replay.call(sample.routine)
   expect replay.cycles == timed.bound
   expect replay.runs == parts.map(part => Int(part.runs))
 }

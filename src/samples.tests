@@ -1,17 +1,28 @@
 // Random firmware with a random table of costs, both as data for the model and as text for the
 // program. It calls nothing in the real program, and has its own copy of the instruction set.
 import random
+import ./layout { Page, pick, shuffled }
 
 pub type Op = plain | branch(Int) | jump(Int) | call(Int) | ret
 
 // The two are drawn apart for a branch, so either way through it may be the dearer.
 pub data Price { cycles: Int, cycles_if_taken: Int }
 
-// Instruction `at` has the label `l{at}`, and function `n` is named `f{n}`.
-pub data Step { mnemonic: Text, op: Op, price: Price, limit: Int? }
+pub data Step {
+  mnemonic: Text,
+  op: Op,
+  price: Price,
+  labels: List<Text> = [],
+  destination: Text = "",  // The label or the function that it names.
+  limit: Int? = none,
+  line: Int = 0,
+}
+
+pub data Listing { name: Text, steps: List<Step> }
 
 pub data Sample {
-  functions: List<List<Step>>,
+  functions: List<Listing>,
+  routine: Int,
   costs_text: Text,
   firmware_text: Text,
   limits_text: Text,
@@ -42,49 +53,78 @@ const plain_mnemonics = plain_operands.keys()
 const branches: List<Text> = ["beq", "bne", "blt", "bge"]
 const mnemonics: List<Text> = plain_mnemonics + branches + ["jmp", "call", "ret"]
 
-// Jumps go anywhere, so the loops nest, overlap and are left in every way. Faults are kept rare,
-// so that many samples have a bound.
+// Functions and labels share these, and they're easy to mistake for each other or for code.
+const names: List<Text> = [
+  "a", "A", "a1", "a10", "a_", "_a", "aa", "b", "B", "f", "g", "loop", "loop2", "Loop", "done",
+  "top", "func", "func2", "ret", "jmp", "call", "beq", "nop", "div", "r0", "r1", "r15", "r16",
+  "x40", "_",
+]
+
+// Faults are kept rare, so that many samples have a bound.
 pub fn draw(seed: u64) -> Sample {
-  var rng = random.new(seed), functions = List<List<Step>>()
+  var rng = random.new(seed)
   prices = draw_prices(edit rng)
   count = 1 + rng.below(3)
-  for function in 0..count {
-    size = 2 + rng.below(9)
+  function_names = rng.sample(names, count)
+  callers_first = shuffled(edit rng, List.filled_by(count, at => Int(at)))
+  var functions = List<Listing>()
+  for position, name in function_names {
+    rank = callers_first.find(position) else panic("every function is in the order")
     var steps = List<Step>()
-    for at in 0..size {
-      op: Op = match rng.below(50) {
-        _ if at == size - 1 => if rng.below(6) == 0 { :jump(rng.below(size)) } else { :ret }
-        0 => :call(rng.below(count))
-        1..=8 if function + 1 < count => :call(function + 1 + rng.below(count - function - 1))
-        9..=11 => :jump(rng.below(size))
-        12 | 13 => :ret
-        14..=24 => :branch(rng.below(size))
-        25..=34 => :branch(rng.below(at + 1))
-        else => :plain
-      }
-
+    for op in draw_ops(edit rng, count, callers_first[rank + 1..]) {
       mnemonic = draw_mnemonic(edit rng, op)
-      limit = if rng.below(30) == 0 { none } else { rng.below(4) }
-      steps.push(Step { mnemonic, op, price: prices[mnemonic], limit })
+      destination = if op is :call(callee) { function_names[callee] } else { "" }
+      steps.push(Step { mnemonic, op, price: prices[mnemonic], destination })
     }
 
-    functions.push(steps)
+    draw_labels(edit rng, edit steps)
+    functions.push(Listing { name, steps })
   }
 
-  Sample {
-    functions,
-    costs_text: costs_text(prices),
-    firmware_text: firmware_text(functions),
-    limits_text: limits_text(functions),
+  costs_text = write_costs(edit rng, prices)
+  firmware_text = write_firmware(edit rng, edit functions)
+  limits_text = write_limits(edit rng, functions)
+  Sample { functions, routine: callers_first[0], costs_text, firmware_text, limits_text }
+}
+
+// Jumps go anywhere, so the loops nest, overlap and are left in every way. A call to one of
+// `safe_callees` can't recurse.
+fn draw_ops(edit rng: random.Rng, functions: Int, safe_callees: [Int]) -> List<Op> {
+  size = 2 + rng.below(9)
+  List.filled_by(size, at => match rng.below(50) {
+    _ if at == size - 1 => if rng.below(6) == 0 { Op.jump(rng.below(size)) } else { :ret }
+    0 => :call(rng.below(functions))
+    1..=8 if not safe_callees.is_empty() => :call(pick(edit rng, safe_callees))
+    9..=11 => :jump(rng.below(size))
+    12 | 13 => :ret
+    14..=24 => :branch(rng.below(size))
+    25..=34 => :branch(rng.below(at + 1))
+    else => :plain
+  })
+}
+
+// Labels each instruction that's jumped to and some that aren't, and puts limits on the labels.
+fn draw_labels(edit rng: random.Rng, edit steps: List<Step>) {
+  var unused = shuffled(edit rng, names)
+  for at in 0..steps.size {
+    is_target = steps.any(step => step.op is :branch(to) | :jump(to) and to == at)
+    if not is_target and rng.below(2) == 0 { continue }
+    steps[at].labels = unused.split_off(unused.size - pick(edit rng, [1, 1, 1, 1, 1, 2, 2, 3]))
+    if rng.below(30) > 0 { steps[at].limit = rng.below(4) }
+  }
+
+  for at in 0..steps.size {
+    if steps[at].op is :branch(to) | :jump(to) {
+      steps[at].destination = pick(edit rng, steps[to].labels)
+    }
   }
 }
 
 // Small costs make routes tie, and large ones tell every instruction from every other.
 fn draw_prices(edit rng: random.Rng) -> Map<Text, Price> {
   most = pick(edit rng, [2, 20, 5000, 1 << 40])
-  var prices = Map<Text, Price>(), shuffled = copy mnemonics
-  rng.shuffle(edit shuffled)
-  for mnemonic in shuffled {
+  var prices = Map<Text, Price>()
+  for mnemonic in shuffled(edit rng, mnemonics) {
     cycles = rng.between(1, most)
     cycles_if_taken = if branches.has(mnemonic) { rng.between(1, most) } else { cycles }
     prices[mnemonic] = Price { cycles, cycles_if_taken }
@@ -103,43 +143,54 @@ fn draw_mnemonic(edit rng: random.Rng, op: Op) -> Text {
   }
 }
 
-fn pick<T: Copy>(edit rng: random.Rng, choices: [T]) -> T { choices[rng.below(choices.size)] }
-
-fn costs_text(prices: Map<Text, Price>) -> Text {
-  var text = ""
+fn write_costs(edit rng: random.Rng, prices: Map<Text, Price>) -> Text {
+  var page = Page.new(rng.next())
   for mnemonic, price in prices {
-    if_taken = if branches.has(mnemonic) { " {price.cycles_if_taken}" } else { "" }
-    text += "{mnemonic} {price.cycles}{if_taken}\n"
+    var entry = "{mnemonic}{page.gap()}{price.cycles}"
+    if branches.has(mnemonic) { entry += "{page.gap()}{price.cycles_if_taken}" }
+    _ = page.add(entry)
   }
 
-  text
+  page.finish()
 }
 
-fn firmware_text(functions: [List<Step>]) -> Text {
-  var text = ""
-  for function, steps in functions {
-    text += "func f{function}\n"
-    for at, step in steps {
-      text += "l{at}: {step.mnemonic} " + match step.op {
-        :plain => "{plain_operands[step.mnemonic]}\n"
-        :branch(to) => "r0, r1, l{to}\n"
-        :jump(to) => "l{to}\n"
-        :call(callee) => "f{callee}\n"
-        :ret => "\n"
+// Also notes the line that each instruction lands on.
+fn write_firmware(edit rng: random.Rng, edit functions: List<Listing>) -> Text {
+  var page = Page.new(rng.next())
+  for edit function in functions {
+    _ = page.add("func{page.gap()}{function.name}")
+    for edit step in function.steps {
+      var entry = ""
+      for label in step.labels {
+        entry += "{label}:{page.padding()}"
+        if rng.below(2) == 0 { _ = page.add(replace(edit entry, "")) }
       }
+
+      operands = operands_of(step).replace(", ", "{page.padding()},{page.padding()}")
+      step.line = page.add("{entry}{step.mnemonic}{page.gap()}{operands}")
     }
   }
 
-  text
+  page.finish()
 }
 
-fn limits_text(functions: [List<Step>]) -> Text {
-  var text = ""
-  for function, steps in functions {
-    for at, step in steps {
-      if step.limit is some(limit) { text += "f{function}.l{at} {limit}\n" }
+fn operands_of(step: Step) -> Text {
+  match step.op {
+    :plain => plain_operands[step.mnemonic]
+    :branch(_) => "r0, r1, {step.destination}"
+    :jump(_) | :call(_) | :ret => step.destination
+  }
+}
+
+fn write_limits(edit rng: random.Rng, functions: [Listing]) -> Text {
+  var page = Page.new(rng.next()), entries = List<Text>()
+  for function in functions {
+    for step in function.steps {
+      limit = step.limit else continue
+      entries.push("{function.name}.{pick(edit rng, step.labels)}{page.gap()}{limit}")
     }
   }
 
-  text
+  for entry in shuffled(edit rng, entries) { _ = page.add(entry) }
+  page.finish()
 }
