@@ -1,10 +1,7 @@
 import ./helpers { loaded }
 import ./model
-import ./samples
-
-fn number(word: Str) -> Int {
-  word.replace(",", "").to_int() else panic("'{word}' isn't a number")
-}
+import ./printed_route { number }
+import ./samples { Sample }
 
 // Reads the numbers back from the text, as a person who checks the report would.
 fn check_printed_sums(seed: u64, deadline: Count) {
@@ -43,4 +40,24 @@ test "the printed numbers add up" (seed: u64, deadline: Count) {
 test "the same on fixed samples" {
   set_time_limit(120s)
   for seed in 0..3000 { check_printed_sums(u64(seed), 100) }
+}
+
+fn printed(sample: Sample) -> Text {
+  firmware = loaded(sample)
+  render(firmware, sample.routine, 0, verdict.judge(firmware, sample.routine, 0))
+}
+
+fn check_printed_route(seed: u64) {
+  sample = samples.draw(seed)
+  if not model.has_bound(sample, sample.routine) { return }
+  printed_route.check(sample, printed(sample), model.longest(sample, sample.routine))
+}
+
+test "the printed route is a real path within the limits, and costs the bound" (seed: u64) {
+  check_printed_route(seed)
+}
+
+test "the printed route, on fixed samples" {
+  set_time_limit(120s)
+  for seed in 0..5000 { check_printed_route(u64(seed)) }
 }
