@@ -1,5 +1,8 @@
 // These tests run the real main on a simulated machine.
 import server/scenarios { CommandResult, run_command, start_command, write_file }
+import ./model
+import ./printed_route
+import ./samples { Sample }
 
 const pivot_asm: [u8] = embed "../example/pivot.asm"
 const pivot_costs: [u8] = embed "../example/pivot.costs"
@@ -85,6 +88,60 @@ test "each other reason for having no bound is explained" with scenarios {
       "line 2: two loops start at f.a; put a nop between their labels, and limit each",
     )
   })
+}
+
+fn run_sample(sample: Sample, deadline: Int) -> CommandResult {
+  write_file("asm", sample.firmware_text)
+  write_file("costs", sample.costs_text)
+  write_file("limits", sample.limits_text)
+  routine = sample.functions[sample.routine].name
+  run_command("asm {routine} --costs costs --limits limits --deadline {deadline}")
+}
+
+fn check_command(seed: u64) {
+  sample = samples.draw(seed)
+  if not model.has_bound(sample, sample.routine) {
+    refused = run_sample(sample, Int.max_value())
+    expect refused.exit_code == 1 and refused.stdout.starts_with("FAIL") and refused.stderr == ""
+    return
+  }
+
+  bound = model.longest(sample, sample.routine)
+  for (deadline, exit_code, word) in [(bound, 0, "PASS"), (bound - 1, 1, "FAIL")] {
+    result = run_sample(sample, deadline)
+    expect result.exit_code == exit_code and result.stdout.starts_with(word) and result.stderr == ""
+    printed_route.check(sample, result.stdout, bound)
+  }
+}
+
+test "random firmware passes at the model's bound, and fails a cycle below it" with scenarios {
+  set_time_limit(120s)
+  scenarios.run(main, autostart: false, () => for seed in 0..200 { check_command(u64(seed)) })
+}
+
+// Takes away one limit at a time, from firmware that passes.
+fn check_missing_limits(seed: u64) {
+  sample = samples.draw(seed)
+  if not model.has_bound(sample, sample.routine) { return }
+  for (function, at) in model.loop_heads(sample, sample.routine) {
+    without = sample.without_limit(function, at)
+    listing = sample.functions[function]
+    head = listing.steps[at]
+    expect run_sample(without, Int.max_value()) == CommandResult {
+      exit_code: 1,
+      stdout: "FAIL: {sample.functions[sample.routine].name} has no bound\n"
+        + "  line {head.line}: the loop {listing.name}.{head.labels.last() else ""} has no limit\n",
+    }
+  }
+}
+
+test "any one loop without its limit prevents a pass, and is named" with scenarios {
+  set_time_limit(120s)
+  scenarios.run(
+    main,
+    autostart: false,
+    () => for seed in 0..300 { check_missing_limits(u64(seed)) },
+  )
 }
 
 fn refusal(message: Str) -> CommandResult {

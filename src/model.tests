@@ -81,6 +81,17 @@ fn cycles_are_limited(steps: [Step], path: List<Int>) -> Bool {
   })
 }
 
+// The function and the position of each loop that a function can reach. It can't be recursive.
+pub fn loop_heads(sample: Sample, function: Int) -> Set<(Int, Int)> {
+  steps = sample.functions[function].steps
+  var heads = Set.of(ways_back(steps, [0]).map(((head, _)) => (function, head)))
+  for at in reachable(steps, 0) {
+    if steps[at].op is :call(callee) { heads.add_all(loop_heads(sample, callee)) }
+  }
+
+  heads
+}
+
 // Paths come back to an instruction that has several labels, and not all by the same one.
 fn has_shared_head(steps: [Step]) -> Bool {
   ways = ways_back(steps, [0])

@@ -87,6 +87,13 @@ pub fn draw(seed: u64) -> Sample {
   Sample { functions, routine: callers_first[0], costs_text, firmware_text, limits_text }
 }
 
+pub fn Sample.without_limit(self, function: Int, at: Int) -> Sample {
+  var functions = copy @functions, rng = random.new(0)
+  functions[function].steps[at].limit = none
+  limits_text = write_limits(edit rng, functions)
+  Sample { ..self, functions, limits_text }
+}
+
 // Jumps go anywhere, so the loops nest, overlap and are left in every way. A call to one of
 // `safe_callees` can't recurse.
 fn draw_ops(edit rng: random.Rng, functions: Int, safe_callees: [Int]) -> List<Op> {
