@@ -22,6 +22,8 @@
 - Every instruction takes at least 1 cycle. Costs, limits and the deadline are below 2^63.
 - If a repeat or a path takes 2^63 cycles or more, the routine has no bound, even where a limit of 0
   would rule that path out.
+- Files are UTF-8, and lines end with LF or CR LF. A carriage return with more text after it on its
+  line is a mistake, even in a comment.
 - Loops and recursion that the routine can't reach don't matter, but the whole of each file has to be
   well formed.
 - A limit on a label where no loop starts has no effect. One on a label that doesn't exist is a

@@ -28,8 +28,8 @@ Options is cli.Cli {
 // Each case holds the message for the user.
 type Failure = bad_input(Text) | write_failed(Text)
 
-fn read(file: cli.File) -> Text {
-  io.read_text(file.path()) catch e { fail Failure.bad_input(e.unquoted()) }
+fn read(file: cli.File) -> List<u8> {
+  io.read(file.path()) catch e { fail Failure.bad_input(e.unquoted()) }
 }
 
 fn located(file: cli.File, mistake: Mistake) -> Failure {
@@ -45,11 +45,19 @@ fn run(options: Options) -> Bool {
     }
   }
 
-  cost_table = costs.parse(read(options.costs)) catch Mistake(e) { fail located(options.costs, e) }
-  text = read(options.firmware)
-  var firmware = assembly.parse(text, cost_table) catch e { fail located(options.firmware, e) }
+  cost_table = costs.parse(source.decode(read(options.costs))) catch Mistake(e) {
+    fail located(options.costs, e)
+  }
+
+  contents = read(options.firmware)
+  var firmware = assembly.parse(source.decode(contents), cost_table) catch e {
+    fail located(options.firmware, e)
+  }
+
   if options.limits is some(file) {
-    limits.apply(read(file), edit firmware) catch Mistake(e) { fail located(file, e) }
+    limits.apply(source.decode(read(file)), edit firmware) catch Mistake(e) {
+      fail located(file, e)
+    }
   }
 
   routine = firmware.by_name.get(options.routine) else fail Failure.bad_input(

@@ -162,6 +162,24 @@ test "a mistake is reported with its file and line" with scenarios {
   })
 }
 
+test "a file that isn't UTF-8 is refused with its line" with scenarios {
+  name = each("asm", "costs", "limits")
+  with_example(() => {
+    write_file(name, concat(["; 90°\r\n\n; 90", [0xb0], "\n"]))
+    expect check_towers(9) == refusal("{name}:3: this line isn't UTF-8")
+  })
+}
+
+test "a comment can't hide an instruction behind a carriage return" with scenarios {
+  with_example(() => {
+    write_file("asm", "func f\r\nnop ; Wait.\rdiv r1, r1, r1\r\nret\r\n")
+    expect run_command("asm f --costs costs --deadline 9")
+      == refusal("asm:2: a line has to end with LF or CR LF, and not CR")
+    write_file("asm", "func f\r\r\nnop ; Wait.\r\nret\r")
+    expect run_command("asm f --costs costs --deadline 9").exit_code == 0
+  })
+}
+
 test "there has to be one deadline, which isn't negative" with scenarios {
   deadline = each("", "--deadline=-1", "--deadline soon", "--deadline 1 --deadline 99")
   with_example(() => {

@@ -6,6 +6,25 @@ pub data Mistake { line: Size, message: Text }
 // A whole number that isn't negative: cycles, repeats or calls.
 pub type Count = Int where it >= 0
 
+// Returns a file's text. An editor may show a lone carriage return as the end of a line, so one in
+// a comment would hide an entry that its writer can see.
+pub fn decode(contents: [u8]) -> Str {
+  claim if succeeds { result.bytes == contents }
+
+  if contents.utf8() is some(text) and not text.has('\r') { return text }
+  for index, line in contents.split('\n') {
+    if line.utf8() is none {
+      fail Mistake { line: index + 1, message: "this line isn't UTF-8" }
+    }
+
+    if line.trim_end().has('\r') {
+      fail Mistake { line: index + 1, message: "a line has to end with LF or CR LF, and not CR" }
+    }
+  }
+
+  contents.utf8() else panic("lines of UTF-8 make UTF-8")
+}
+
 // Gives the number and the text of each line that has more than a comment.
 pub type Entries { rest: Str?, line: Size = 0 }
 
