@@ -12,13 +12,16 @@ import ./source { Mistake }
 const blanks = ascii_set(" \t")
 const name_bytes = ascii_set_where(c => c is 'a'..='z' | 'A'..='Z' | '0'..='9' | '_')
 
+// The labels that have been read since the last instruction, and the line of the last of them.
+type Waiting { count: Size = 0, last: Str = "", line: Size = 0 }
+
 // In the result, every edge leads to an instruction, and every call to a function.
 pub fn parse(text: Str, costs: Costs) -> Firmware {
-  var firmware = Firmware { functions: [], by_name: Map() }, labels = List<Str>()
+  var firmware = Firmware { functions: [], by_name: Map() }, waiting = Waiting {}
   for (line, entry) in source.entries(text) {
     if first_word(entry) is ("func", name) {
+      check_none_waiting(waiting)
       start_function(edit firmware, line, name)
-      labels.clear()
       continue
     }
 
@@ -27,16 +30,17 @@ pub fn parse(text: Str, costs: Costs) -> Firmware {
     var rest = entry
     while rest.cut(':') is (name, some(after)) {
       add_label(edit function, line, name)
-      labels.push(name)
+      waiting = Waiting { count: waiting.count + 1, last: name, line }
       rest = after.trim_start()
     }
 
     if not rest.is_empty() {
-      function.code.push(parse_instruction(line, labels, rest, costs))
-      labels.clear()
+      function.code.push(parse_instruction(line, waiting, rest, costs))
+      waiting = Waiting {}
     }
   }
 
+  check_none_waiting(waiting)
   for edit function in firmware.functions {
     check_ending(function)
     link(edit function, firmware.by_name)
@@ -83,7 +87,7 @@ fn is_name(word: Str) -> Bool {
 }
 
 // A destination may be defined further down, so its position is 0 until `link` has run.
-fn parse_instruction(line: Size, labels: [Str], text: Str, costs: Costs) -> Instruction {
+fn parse_instruction(line: Size, labels: Waiting, text: Str, costs: Costs) -> Instruction {
   (mnemonic, operands) = first_word(text)
   opcode = processor.parse_opcode(line, mnemonic)
   cost = costs.get(opcode) else fail Mistake { line, message: "no cost is given for {opcode.name}" }
@@ -100,8 +104,14 @@ fn parse_instruction(line: Size, labels: [Str], text: Str, costs: Costs) -> Inst
     :ret => :ret
   }
 
-  label = labels.last() else ""
-  Instruction { line, cost, flow, label, has_several_labels: labels.size > 1, destination }
+  Instruction {
+    line,
+    cost,
+    flow,
+    label: labels.last,
+    has_several_labels: labels.count > 1,
+    destination,
+  }
 }
 
 // Returns the name among the operands, "" if they need no name, or none if they're malformed.
@@ -132,17 +142,17 @@ fn is_number(word: Str) -> Bool {
   word.to_int() is some(number) and -0x8000 <= number <= 0xffff
 }
 
+fn check_none_waiting(labels: Waiting) {
+  if labels.count > 0 {
+    fail Mistake { line: labels.line, message: "no instruction follows the label '{labels.last}'" }
+  }
+}
+
 fn check_ending(function: Function) {
   last = function.code.last()
     else fail Mistake { line: function.line, message: "{function.name} has no instructions" }
   if last.flow is not :ret | :jump(_) {
     fail Mistake { line: last.line, message: "{function.name} has to end with ret or jmp" }
-  }
-
-  for name, at in function.labels {
-    if at == function.code.size {
-      fail Mistake { line: last.line, message: "no instruction follows the label '{name}'" }
-    }
   }
 }
 

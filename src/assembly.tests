@@ -102,5 +102,6 @@ expect mistake_in("func") == "1: '' isn't a valid name"
 expect mistake_in("func f\nret\nfunc f\nret") == "3: there's already a function 'f'"
 expect mistake_in("func f\nfunc g\nret") == "1: f has no instructions"
 expect mistake_in("func f\nnop\nfunc g\nret") == "2: f has to end with ret or jmp"
-expect mistake_in("func f\nret\nend:") == "2: no instruction follows the label 'end'"
+expect mistake_in("func f\nret\nend:") == "3: no instruction follows the label 'end'"
+expect mistake_in("func f\nret\n\nend:\nfunc g\nret") == "4: no instruction follows the label 'end'"
 expect mistake_in("func f\njmp a\nfunc g\na: ret") == "2: f has no label 'a'"

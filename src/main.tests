@@ -162,6 +162,54 @@ test "a mistake is reported with its file and line" with scenarios {
   })
 }
 
+const bad_lines: List<(Str, Str)> = [
+  ("asm", "fly"),
+  ("asm", "li r16, 0"),
+  ("asm", "add r1, r2"),
+  ("asm", "nop nop"),
+  ("asm", "jmp nowhere"),
+  ("asm", "beq r0, r1, nowhere"),
+  ("asm", "call nobody"),
+  ("asm", "two words: nop"),
+  ("asm", "twice: twice: nop"),
+  ("asm", "ret r1"),
+  ("costs", "fly 1"),
+  ("costs", "nop"),
+  ("costs", "nop 0"),
+  ("costs", "beq 1"),
+  ("costs", "nop 1 2"),
+  ("limits", "nobody.a 1"),
+  ("limits", "a 1"),
+  ("limits", "f.a"),
+  ("limits", "f.a 1 2"),
+]
+
+// Puts a bad line among good ones, where the routine may not even reach it.
+test "a mistake anywhere in random files is refused with its line" (seed: u64, place: u16)
+    with scenarios {
+  scenarios.run(
+    main,
+    autostart: false,
+    () => for (name, bad_line) in bad_lines {
+      var sample = samples.draw(seed)
+      steps = sample.functions.flat_map(function => function.steps)
+      edit text = match name {
+        "asm" => sample.firmware_text
+        "costs" => sample.costs_text
+        else => sample.limits_text
+      }
+
+      var lines = text.split('\n').map(line => "{line}")
+      at = if name == "asm" { steps[place % steps.size].line - 1 } else { 1 + place % lines.size }
+      lines.insert(at, bad_line)
+      text = lines.join("\n")
+      result = run_sample(sample, Int.max_value())
+      expect result.exit_code == 2 and result.stdout == ""
+      expect result.stderr.starts_with("longest-time: {name}:{at + 1}: ")
+    },
+  )
+}
+
 test "a file that isn't UTF-8 is refused with its line" with scenarios {
   name = each("asm", "costs", "limits")
   with_example(() => {
