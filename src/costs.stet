@@ -1,5 +1,6 @@
 // The table of instruction costs. A line is `mul 4`, or for a branch `beq 1 3`, which gives its
 // cycles when it falls through and then when it's taken.
+import ./meaning
 import ./processor { Opcode }
 import ./source { Mistake }
 
@@ -13,9 +14,27 @@ pub type Costs { by_opcode: List<Cost?> }
 
 pub fn Costs.get(self, opcode: Opcode) -> Cost? { @by_opcode[Int(opcode)] }
 
+// Each cost is the one that the table gives, and none is left out.
+pub spec fn is_reading(by_opcode: [Cost?], table: [(Int, [u8])]) -> Bool {
+  by_opcode.size == Opcode.all.size and every opcode: Opcode {
+    if by_opcode[Int(opcode)] is some(cost) {
+      meaning.is_cost_of(table, opcode.name, cost)
+    } else {
+      meaning.entries_for(table, opcode.name).is_empty()
+    }
+  }
+}
+
 pub fn parse(text: Str) -> Costs {
+  claim if succeeds { is_reading(result.by_opcode, meaning.entries(text)) }
+
   var by_opcode = List<Cost?>.filled(Opcode.all.size, none)
+  spec var done: [(Int, [u8])] = []
   for (line, entry) in source.entries(text) {
+    invariant done + _rest.remaining() == meaning.entries(text)
+    invariant is_reading(by_opcode, done)
+
+    spec done += [(line, entry)]
     words = entry.words().list()
     opcode = processor.parse_opcode(line, words[0])
     if by_opcode[Int(opcode)] is not none {
@@ -29,6 +48,8 @@ pub fn parse(text: Str) -> Costs {
 }
 
 fn parse_cost(line: Size, opcode: Opcode, words: [Str]) -> Cost {
+  claim if succeeds { meaning.gives_cost(opcode.name, words, result) }
+
   if opcode.form is :branch {
     [not_taken, taken] = words
       else fail Mistake { line, message: "expected '{opcode.name} CYCLES CYCLES_IF_TAKEN'" }

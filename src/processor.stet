@@ -47,5 +47,7 @@ pub table Opcode | form: Form {
 }
 
 pub fn parse_opcode(line: Size, word: Str) -> Opcode {
+  claim if succeeds { result.name == word }
+
   Opcode.from_name(word) else fail Mistake { line, message: "there's no instruction '{word}'" }
 }

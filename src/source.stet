@@ -1,4 +1,5 @@
 // What the three input files have in common: one entry on each line, and comments after a `;`.
+import ./meaning
 
 // Something that's wrong with an input file. Lines are counted from 1.
 pub data Mistake { line: Size, message: Text }
@@ -28,11 +29,27 @@ pub fn decode(contents: [u8]) -> Str {
 // Gives the number and the text of each line that has more than a comment.
 pub type Entries { rest: Str?, line: Size = 0 }
 
-pub fn entries(text: Str) -> Entries { Entries { rest: text.trim_prefix("\u{feff}") } }
+pub fn entries(text: Str) -> Entries {
+  claim result.remaining() == meaning.entries(text)
+
+  Entries { rest: text.trim_prefix("\u{feff}") }
+}
+
+pub spec fn Entries.remaining(self) -> [(Int, [u8])] {
+  rest = @rest else return []
+  meaning.entries_from(rest.parts('\n'), @line + 1)
+}
 
 pub Entries is Iterator {
   fn next(edit self) -> (Size, Str)? {
+    claim match result {
+      some(entry) => (old self).remaining() == [entry] + @remaining()
+      none => (old self).remaining().is_empty()
+    }
+
     loop {
+      invariant @remaining() == (old self).remaining()
+
       (whole_line, rest) = (try @rest).cut('\n')
       @rest = rest
       @line += 1
@@ -43,6 +60,8 @@ pub Entries is Iterator {
 }
 
 pub fn parse_count(line: Size, word: Str) -> Count {
+  claim if succeeds { word.parse_digits(10) == result }
+
   if word.parse_digits(10) is some(number) and Count.of(number) is some(count) { return count }
   fail Mistake { line, message: "expected a whole number below 2^63, but found '{word}'" }
 }
