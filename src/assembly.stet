@@ -6,8 +6,11 @@
 //         ret
 import ./costs { Costs }
 import ./firmware { Firmware, Flow, Function, Instruction }
+import ./meaning { Listing }
 import ./processor { Opcode }
 import ./source { Mistake }
+
+part proofs/assembly
 
 const blanks = ascii_set(" \t")
 const name_bytes = ascii_set_where(c => c is 'a'..='z' | 'A'..='Z' | '0'..='9' | '_')
@@ -17,39 +20,96 @@ type Waiting { count: Size = 0, last: Str = "", line: Size = 0 }
 
 // In the result, every edge leads to an instruction, and every call to a function.
 pub fn parse(text: Str, costs: Costs) -> Firmware {
-  var firmware = Firmware { functions: [], by_name: Map() }, waiting = Waiting {}
-  for (line, entry) in source.entries(text) {
-    if first_word(entry) is ("func", name) {
-      check_none_waiting(waiting)
-      start_function(edit firmware, line, name)
-      continue
+  claim if succeeds { meaning.is_assembled(result, text, costs.file) }
+  claim if succeeds { meaning.has_limits(result, []) }
+
+  var firmware = read_functions(text, costs)
+  spec listed = meaning.listings(meaning.entries(text))
+  for at in 0..firmware.functions.size {
+    invariant meaning.has_functions(firmware, listed, meaning.entries(costs.file))
+    invariant every function in firmware.functions { has_no_limits(function) }
+    invariant every earlier in 0..at {
+      meaning.is_linked(firmware.functions[earlier], firmware.by_name)
     }
 
-    edit function = firmware.functions.last()
-      else fail Mistake { line, message: "expected 'func NAME' before any code" }
-    var rest = entry
-    while rest.cut(':') is (name, some(after)) {
-      add_label(edit function, line, name)
-      waiting = Waiting { count: waiting.count + 1, last: name, line }
-      rest = after.trim_start()
-    }
-
-    if not rest.is_empty() {
-      function.code.push(parse_instruction(line, waiting, rest, costs))
-      waiting = Waiting {}
-    }
-  }
-
-  check_none_waiting(waiting)
-  for edit function in firmware.functions {
-    check_ending(function)
-    link(edit function, firmware.by_name)
+    check_ending(firmware.functions[at])
+    spec unlinked = firmware.functions[at]
+    link(edit firmware.functions[at], firmware.by_name)
+    proof linking_keeps_meaning(
+      unlinked,
+      firmware.functions[at],
+      listed[at],
+      meaning.entries(costs.file),
+    )
   }
 
   firmware
 }
 
+fn read_functions(text: Str, costs: Costs) -> Firmware {
+  spec table = meaning.entries(costs.file)
+  claim if succeeds {
+    meaning.has_functions(result, meaning.listings(meaning.entries(text)), table)
+  }
+
+  claim if succeeds {
+    every function in result.functions { has_no_limits(function) }
+  }
+
+  var firmware = Firmware { functions: [], by_name: Map() }, waiting = Waiting {}
+  spec var done: [(Int, [u8])] = []
+  for (line, entry) in source.entries(text) {
+    invariant done + _rest.remaining() == meaning.entries(text)
+    invariant meaning.has_functions(firmware, meaning.listings(done), table)
+
+    invariant every function in firmware.functions { has_no_limits(function) }
+
+    spec listed = meaning.listings(done)
+    spec before = firmware
+    spec done += [(line, entry)]
+
+    if first_word(entry) is ("func", name) {
+      check_none_waiting(waiting)
+      start_function(edit firmware, line, name)
+      prove meaning.listings(done) == listed + [Listing { name, statements: [], labels: [] }]
+      prove meaning.has_functions(firmware, meaning.listings(done), table)
+      continue
+    }
+
+    edit function = firmware.functions.last()
+      else fail Mistake { line, message: "expected 'func NAME' before any code" }
+    add_line(edit function, edit waiting, line, entry, costs)
+    spec current = meaning.with_line(listed[listed.size - 1], line, entry)
+    prove meaning.listings(done) == listed[..listed.size - 1] + [current]
+    proof last_is_replaced(before, firmware, listed, current, table)
+  }
+
+  check_none_waiting(waiting)
+  firmware
+}
+
+fn add_line(edit function: Function, edit waiting: Waiting, line: Size, entry: Str, costs: Costs) {
+  from function, waiting, entry
+
+  spec table = meaning.entries(costs.file)
+  claim if succeeds {
+    every listing: Listing {
+      if meaning.is_function(old function, listing, table) {
+        meaning.is_function(function, meaning.with_line(listing, line, entry), table)
+      }
+    }
+  }
+
+  statement = add_labels(edit function, edit waiting, line, entry)
+  if not statement.is_empty() {
+    function.code.push(parse_instruction(line, waiting, statement, costs))
+    waiting = Waiting {}
+  }
+}
+
 fn first_word(text: Str) -> (Str, Str) {
+  claim result.0 == meaning.first_word(text) and result.1 == meaning.after_first_word(text)
+
   (word, rest) = text.cut_in(blanks)
   (word, (rest else "").trim_start())
 }
@@ -65,13 +125,40 @@ fn start_function(edit firmware: Firmware, line: Size, name: Str) {
   firmware.functions.push(Function { name, line, code: [], labels: Map() })
 }
 
-fn add_label(edit function: Function, line: Size, name: Str) {
-  from name
-
-  check_name(line, name)
-  if function.labels.put(name, function.code.size) is not none {
-    fail Mistake { line, message: "{function.name} already has a label '{name}'" }
+// Returns what follows the labels.
+fn add_labels(edit function: Function, edit waiting: Waiting, line: Size, take entry: Str) -> Str {
+  claim if succeeds { result == meaning.after_labels(entry) }
+  claim if succeeds {
+    every name: Str {
+      function.labels.get(name)
+        == ((old function).labels.get(name)
+          else if meaning.labels_in(entry).has(name) { function.code.size } else { none })
+    }
   }
+
+  var rest = entry
+  spec var added: [[u8]] = []
+  while rest.cut(':') is (name, some(after)) {
+    invariant meaning.after_labels(rest) == meaning.after_labels(entry)
+    invariant added + meaning.labels_in(rest) == meaning.labels_in(entry)
+    invariant every other: Str {
+      function.labels.get(other)
+        == ((old function).labels.get(other)
+          else if added.has(other) { function.code.size } else { none })
+    }
+
+    spec added += [name]
+
+    check_name(line, name)
+    if function.labels.put(name, function.code.size) is not none {
+      fail Mistake { line, message: "{function.name} already has a label '{name}'" }
+    }
+
+    waiting = Waiting { count: waiting.count + 1, last: name, line }
+    rest = after.trim_start()
+  }
+
+  rest
 }
 
 fn check_name(line: Size, word: Str) {
@@ -81,6 +168,8 @@ fn check_name(line: Size, word: Str) {
 }
 
 fn is_name(word: Str) -> Bool {
+  claim if result { not word.has(',') }
+
   word.get(0) is some(first)
     and not first.is_digit()
     and word.bytes.skip(0, name_bytes) == word.size
@@ -88,6 +177,12 @@ fn is_name(word: Str) -> Bool {
 
 // A destination may be defined further down, so its position is 0 until `link` has run.
 fn parse_instruction(line: Size, labels: Waiting, text: Str, costs: Costs) -> Instruction {
+  from labels, text
+
+  claim if succeeds {
+    meaning.is_instruction(result, (line, text), meaning.entries(costs.file))
+  }
+
   (mnemonic, operands) = first_word(text)
   opcode = processor.parse_opcode(line, mnemonic)
   cost = costs.get(opcode) else fail Mistake { line, message: "no cost is given for {opcode.name}" }
@@ -116,8 +211,14 @@ fn parse_instruction(line: Size, labels: Waiting, text: Str, costs: Costs) -> In
 
 // Returns the name among the operands, "" if they need no name, or none if they're malformed.
 fn destination_in(opcode: Opcode, operands: Str) -> Str? {
+  claim if opcode.form is :branch | :jump | :call and result is some(name) {
+    name == meaning.after_commas(operands)
+  }
+
   var last = operands
   for _ in 0..opcode.form.leading_registers {
+    invariant meaning.after_commas(last) == meaning.after_commas(operands)
+
     (register, rest) = last.cut(',')
     if not is_register(register.trim_end()) { return none }
     last = (try rest).trim_start()
@@ -158,6 +259,9 @@ fn check_ending(function: Function) {
 
 // Points each jump, branch and call at what it names.
 fn link(edit function: Function, functions: Map<Str, Size>) {
+  claim if succeeds { meaning.is_linked(function, functions) }
+  claim if succeeds { differs_only_in_targets(function, old function) }
+
   for edit instruction in function.code {
     (line, name) = (instruction.line, instruction.destination)
     match edit instruction.flow {

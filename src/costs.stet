@@ -10,9 +10,17 @@ pub type Cycles = Int where it >= 1
 // The two are the same for anything but a branch.
 pub data Cost { cycles: Cycles, cycles_if_taken: Cycles }
 
-pub type Costs { by_opcode: List<Cost?> }
+// `file` is the text that it was read from.
+pub type Costs { by_opcode: List<Cost?>, pub readonly file: ProofOnly<List<u8>> }
+  claim is_reading(@by_opcode, meaning.entries(@file))
 
-pub fn Costs.get(self, opcode: Opcode) -> Cost? { @by_opcode[Int(opcode)] }
+pub fn Costs.get(self, opcode: Opcode) -> Cost? {
+  claim if result is some(cost) {
+    meaning.is_cost_of(meaning.entries(@file), opcode.name, cost)
+  }
+
+  @by_opcode[Int(opcode)]
+}
 
 // Each cost is the one that the table gives, and none is left out.
 pub spec fn is_reading(by_opcode: [Cost?], table: [(Int, [u8])]) -> Bool {
@@ -26,7 +34,7 @@ pub spec fn is_reading(by_opcode: [Cost?], table: [(Int, [u8])]) -> Bool {
 }
 
 pub fn parse(text: Str) -> Costs {
-  claim if succeeds { is_reading(result.by_opcode, meaning.entries(text)) }
+  claim if succeeds { result.file == text }
 
   var by_opcode = List<Cost?>.filled(Opcode.all.size, none)
   spec var done: [(Int, [u8])] = []
@@ -44,7 +52,7 @@ pub fn parse(text: Str) -> Costs {
     by_opcode[Int(opcode)] = parse_cost(line, opcode, words[1..])
   }
 
-  Costs { by_opcode }
+  Costs { by_opcode, file: proof_only(text.bytes) }
 }
 
 fn parse_cost(line: Size, opcode: Opcode, words: [Str]) -> Cost {

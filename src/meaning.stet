@@ -1,7 +1,10 @@
 // What the three input files say. The readers' claims are stated in these terms, so this file calls
 // none of their code.
 import ./costs { Cost }
-import ./firmware { Firmware }
+import ./firmware { Firmware, Flow, Function, Instruction }
+
+const blanks = ascii_set(" \t")
+const spaces = ascii_set(" \t\n\r\u{c}")
 
 // Each line that has more than a comment: its number, and its text without the comment.
 pub spec fn entries(file: [u8]) -> [(Int, [u8])] {
@@ -36,6 +39,124 @@ pub spec fn gives_cost(mnemonic: [u8], numbers: [List<u8>], cost: Cost) -> Bool 
 
 pub spec fn is_branch(mnemonic: [u8]) -> Bool {
   mnemonic == "beq" or mnemonic == "bne" or mnemonic == "blt" or mnemonic == "bge"
+}
+
+// One function of the assembly text. Each statement has its line, and each label has the position
+// of the statement that follows it.
+pub spec data Listing { name: [u8], statements: [(Int, [u8])], labels: [([u8], Int)] }
+
+pub spec fn listings(assembly: [(Int, [u8])]) -> [Listing] {
+  (line, text) = assembly.last() else return []
+  earlier = listings(assembly[..assembly.size - 1])
+  if first_word(text) == "func" {
+    return earlier + [Listing { name: after_first_word(text), statements: [], labels: [] }]
+  }
+
+  current = earlier.last() else return []
+  earlier[..earlier.size - 1] + [with_line(current, line, text)]
+}
+
+// A line is any number of labels, and then perhaps a statement.
+pub spec fn with_line(listing: Listing, line: Int, text: [u8]) -> Listing {
+  statement = after_labels(text)
+  Listing {
+    name: listing.name,
+    statements: listing.statements + if statement.is_empty() { [] } else { [(line, statement)] },
+    labels: listing.labels + labels_in(text).map(name => (name, listing.statements.size)),
+  }
+}
+
+pub spec fn labels_in(text: [u8]) -> [[u8]] {
+  decreases text.size
+
+  if text.cut(':') is (name, some(rest)) {
+    [name] + labels_in(rest.trim_start_chars(spaces))
+  } else {
+    []
+  }
+}
+
+pub spec fn after_labels(text: [u8]) -> [u8] {
+  decreases text.size
+
+  if text.cut(':').1 is some(rest) { after_labels(rest.trim_start_chars(spaces)) } else { text }
+}
+
+pub spec fn first_word(text: [u8]) -> [u8] { text[..text.find_in_or_end(blanks)] }
+
+pub spec fn after_first_word(text: [u8]) -> [u8] {
+  text[text.find_in_or_end(blanks)..].trim_start_chars(spaces)
+}
+
+// What follows the last comma, or else the mnemonic.
+pub spec fn last_operand(statement: [u8]) -> [u8] { after_commas(after_first_word(statement)) }
+
+pub spec fn after_commas(text: [u8]) -> [u8] {
+  decreases text.size
+
+  if text.cut(',').1 is some(rest) { after_commas(rest.trim_start_chars(spaces)) } else { text }
+}
+
+pub spec fn is_flow_of(mnemonic: [u8], flow: Flow) -> Bool {
+  if is_branch(mnemonic) { return flow is :branch(_) }
+  if mnemonic == "jmp" { return flow is :jump(_) }
+  if mnemonic == "call" { return flow is :call(_) }
+  if mnemonic == "ret" { flow is :ret } else { flow is :next }
+}
+
+pub spec fn is_instruction(
+  instruction: Instruction,
+  statement: (Int, [u8]),
+  costs: [(Int, [u8])],
+) -> Bool {
+  (line, text) = statement
+  instruction.line == line
+    and is_cost_of(costs, first_word(text), instruction.cost)
+    and is_flow_of(first_word(text), instruction.flow)
+    and (instruction.flow is :next | :ret or instruction.destination == last_operand(text))
+}
+
+// It has the listing's name, its labels and an instruction for each statement, and nothing else.
+pub spec fn is_function(function: Function, listing: Listing, costs: [(Int, [u8])]) -> Bool {
+  opaque
+
+  function.name == listing.name
+    and function.code.size == listing.statements.size
+    and (every at in 0..function.code.size {
+      is_instruction(function.code[at], listing.statements[at], costs)
+    })
+    and every name: Str {
+      function.labels.get(name) == label_position(listing.labels, name)
+    }
+}
+
+pub spec fn label_position(labels: [([u8], Int)], name: [u8]) -> Int? {
+  labels.first_where(label => label.0 == name)?.1
+}
+
+pub spec fn has_functions(firmware: Firmware, listed: [Listing], costs: [(Int, [u8])]) -> Bool {
+  firmware.functions.size == listed.size
+    and (every at in 0..listed.size { is_function(firmware.functions[at], listed[at], costs) })
+    and every name: Str {
+      firmware.by_name.get(name) == listed.find_where(listing => listing.name == name)
+    }
+}
+
+// Each jump, branch and call leads to what it names.
+pub spec fn is_linked(function: Function, by_name: Map<Str, Size>) -> Bool {
+  every instruction in function.code {
+    match instruction.flow {
+      :jump(to) | :branch(to) => function.labels.get(instruction.destination) == to
+      :call(callee) => by_name.get(instruction.destination) == callee
+      :next | :ret => true
+    }
+  }
+}
+
+// The firmware is what the assembly text says, at the costs that the table gives.
+pub spec fn is_assembled(firmware: Firmware, assembly: [u8], costs: [u8]) -> Bool {
+  has_functions(firmware, listings(entries(assembly)), entries(costs))
+    and every function in firmware.functions { is_linked(function, firmware.by_name) }
 }
 
 // The function and the instruction that an entry such as `f.again 7` is about.
