@@ -62,3 +62,13 @@ proof fn entries_stay(table: [(Int, [u8])], a: Firmware, b: Firmware, place: (In
   require is_same_code(a, b)
   claim meaning.entries_at(table, a, place) == meaning.entries_at(table, b, place)
 }
+
+pub proof fn code_is_still_assembled(
+  before: Firmware,
+  after: Firmware,
+  assembly: [u8],
+  costs: [u8],
+) {
+  require is_same_code(after, before), meaning.is_assembled(before, assembly, costs)
+  claim meaning.is_assembled(after, assembly, costs)
+}

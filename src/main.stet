@@ -7,7 +7,9 @@ import io
 import system
 import ./assembly
 import ./costs
+import ./firmware { Firmware }
 import ./limits
+import ./meaning
 import ./report
 import ./source { Count, Mistake }
 import ./verdict
@@ -36,6 +38,38 @@ fn located(file: cli.File, mistake: Mistake) -> Failure {
   :bad_input("{file.text()}:{mistake.line}: {mistake.message}")
 }
 
+// The contents of the three files. Without `--limits`, that one is empty.
+data Inputs { costs: List<u8>, firmware: List<u8>, limits: List<u8> }
+
+fn read_inputs(options: Options) -> Inputs {
+  Inputs {
+    costs: read(options.costs),
+    firmware: read(options.firmware),
+    limits: if options.limits is some(file) { read(file) } else { [] },
+  }
+}
+
+fn load(options: Options, inputs: Inputs) -> Firmware {
+  from inputs
+
+  claim if succeeds {
+    meaning.is_reading(result, inputs.firmware, inputs.costs, inputs.limits)
+  }
+
+  cost_table = costs.parse(source.decode(inputs.costs)) catch e { fail located(options.costs, e) }
+  var firmware = assembly.parse(source.decode(inputs.firmware), cost_table) catch e {
+    fail located(options.firmware, e)
+  }
+
+  spec assembled = firmware
+  limits.apply(source.decode(inputs.limits), edit firmware) catch e {
+    fail located(options.limits else panic("an empty table has no mistakes"), e)
+  }
+
+  proof limits.code_is_still_assembled(assembled, firmware, inputs.firmware, inputs.costs)
+  firmware
+}
+
 // Prints the report, and returns whether the routine passes.
 fn run(options: Options) -> Bool {
   // It's true only if the routine was judged to pass, against the deadline that the user gave.
@@ -45,21 +79,16 @@ fn run(options: Options) -> Bool {
     }
   }
 
-  cost_table = costs.parse(source.decode(read(options.costs))) catch Mistake(e) {
-    fail located(options.costs, e)
+  // What's judged is the routine that the user named, in the firmware that the files describe.
+  claim before verdict.judge(firmware, routine, _) {
+    firmware.functions.get(routine)?.name == options.routine
+      and any read_inputs(_) returned inputs {
+        meaning.is_reading(firmware, inputs.firmware, inputs.costs, inputs.limits)
+      }
   }
 
-  contents = read(options.firmware)
-  var firmware = assembly.parse(source.decode(contents), cost_table) catch e {
-    fail located(options.firmware, e)
-  }
-
-  if options.limits is some(file) {
-    limits.apply(source.decode(read(file)), edit firmware) catch Mistake(e) {
-      fail located(file, e)
-    }
-  }
-
+  inputs = read_inputs(options)
+  firmware = load(options, inputs)
   routine = firmware.by_name.get(options.routine) else fail Failure.bad_input(
     "{options.firmware.text()}: there's no function '{options.routine}'"
   )

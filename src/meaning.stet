@@ -195,3 +195,8 @@ pub spec fn has_limits(firmware: Firmware, table: [(Int, [u8])]) -> Bool {
     }
   }
 }
+
+// The firmware is what the three files say.
+pub spec fn is_reading(firmware: Firmware, assembly: [u8], costs: [u8], limits: [u8]) -> Bool {
+  is_assembled(firmware, assembly, costs) and has_limits(firmware, entries(limits))
+}
