@@ -87,6 +87,11 @@ fn run(options: Options) -> Bool {
       }
   }
 
+  // The report is of that verdict.
+  claim before report.render(_, _, deadline, shown) {
+    deadline == options.deadline and last verdict.judge returned judged and identical(judged, shown)
+  }
+
   inputs = read_inputs(options)
   firmware = load(options, inputs)
   routine = firmware.by_name.get(options.routine) else fail Failure.bad_input(
@@ -106,6 +111,9 @@ fn report_error(exit_code: u8, message: Str) -> u8 {
 }
 
 fn main() -> u8 {
+  // Apart from `--help`, it exits with 0 only for a pass.
+  claim if result == 0 { run returned true or cli.report called }
+
   options = cli.read<Options>("longest-time", reject_repeats: true) catch e { return cli.report(e) }
   passes = run(options) catch failure {
     return match failure {

@@ -7,6 +7,8 @@ import ./source { Count }
 import ./verdict { Verdict }
 
 pub fn render(firmware: Firmware, routine: Size, deadline: Count, verdict: Verdict) -> Text {
+  claim result.starts_with(if verdict is :passes(_) { "PASS" } else { "FAIL" })
+
   name = firmware.functions[routine].name
   match verdict {
     :passes(timed) =>
