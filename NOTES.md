@@ -20,8 +20,8 @@
 - A bound that equals the deadline passes. The bound includes the routine's own `ret`, but not the
   call that starts it.
 - Every instruction takes at least 1 cycle. Costs, limits and the deadline are below 2^63.
-- If a repeat or a path takes 2^63 cycles or more, the routine has no bound, even where a limit of 0
-  would rule that path out.
+- If a repeat or a path takes 2^63 cycles or more, the routine has no bound, even where a limit rules
+  that path out, as it does one more pass through the body of a loop that has used up its repeats.
 - Files are UTF-8, and lines end with LF or CR LF. A carriage return with more text after it on its
   line is a mistake, even in a comment.
 - Loops and recursion that the routine can't reach don't matter, but the whole of each file has to be

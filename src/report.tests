@@ -61,3 +61,31 @@ test "the printed route, on fixed samples" {
   set_time_limit(120s)
   for seed in 0..5000 { check_printed_route(u64(seed)) }
 }
+
+// Slows each sample until its bound is just over 2^63, and then until it's just under.
+test "a bound near 2^63 is exact or is refused, and is never wrapped" {
+  set_time_limit(120s)
+  var exact = 0
+  for seed in 0..2000 {
+    sample = samples.draw(u64(seed))
+    if not model.has_bound(sample, sample.routine) { continue }
+    bound = model.longest(sample, sample.routine)
+
+    // Each cost has to stay below 2^63 too, or the table would be refused.
+    if sample.prices.any((_, price) => max(price.cycles, price.cycles_if_taken) >= bound) {
+      continue
+    }
+
+    factor = Int.max_value() / bound
+    expect printed(sample.slowed(factor + 1)).ends_with("takes 2^63 cycles or more\n")
+
+    // Even so, a path that a limit rules out may be too long, which NOTES.md allows.
+    slow = sample.slowed(factor)
+    text = printed(slow)
+    if text.ends_with("takes 2^63 cycles or more\n") { continue }
+    printed_route.check(slow, text, bound * factor)
+    exact += 1
+  }
+
+  expect exact > 500
+}

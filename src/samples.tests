@@ -23,6 +23,7 @@ pub data Listing { name: Text, steps: List<Step> }
 pub data Sample {
   functions: List<Listing>,
   routine: Int,
+  prices: Map<Text, Price>,
   costs_text: Text,
   firmware_text: Text,
   limits_text: Text,
@@ -84,7 +85,7 @@ pub fn draw(seed: u64) -> Sample {
   costs_text = write_costs(edit rng, prices)
   firmware_text = write_firmware(edit rng, edit functions)
   limits_text = write_limits(edit rng, functions)
-  Sample { functions, routine: callers_first[0], costs_text, firmware_text, limits_text }
+  Sample { functions, routine: callers_first[0], prices, costs_text, firmware_text, limits_text }
 }
 
 pub fn Sample.without_limit(self, function: Int, at: Int) -> Sample {
@@ -92,6 +93,24 @@ pub fn Sample.without_limit(self, function: Int, at: Int) -> Sample {
   functions[function].steps[at].limit = none
   limits_text = write_limits(edit rng, functions)
   Sample { ..self, functions, limits_text }
+}
+
+// The same firmware on a processor that's `factor` times as slow.
+pub fn Sample.slowed(self, factor: Int) -> Sample {
+  var functions = copy @functions, prices = copy @prices, rng = random.new(0)
+  for mnemonic, price in @prices {
+    prices[mnemonic] = Price {
+      cycles: price.cycles * factor,
+      cycles_if_taken: price.cycles_if_taken * factor,
+    }
+  }
+
+  for edit function in functions {
+    for edit step in function.steps { step.price = prices[step.mnemonic] }
+  }
+
+  costs_text = write_costs(edit rng, prices)
+  Sample { ..self, functions, prices, costs_text }
 }
 
 // Jumps go anywhere, so the loops nest, overlap and are left in every way. A call to one of
