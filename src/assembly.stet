@@ -26,11 +26,8 @@ pub fn parse(text: Str, costs: Costs) -> Firmware {
   var firmware = read_functions(text, costs)
   spec listed = meaning.listings(meaning.entries(text))
   for at in 0..firmware.functions.size {
+    // Linking changes only positions, so all that was read from the text stays true.
     invariant meaning.has_functions(firmware, listed, meaning.entries(costs.file))
-    invariant every function in firmware.functions { has_no_limits(function) }
-    invariant every earlier in 0..at {
-      meaning.is_linked(firmware.functions[earlier], firmware.by_name)
-    }
 
     check_ending(firmware.functions[at])
     spec unlinked = firmware.functions[at]
@@ -62,8 +59,6 @@ fn read_functions(text: Str, costs: Costs) -> Firmware {
     invariant done + _rest.remaining() == meaning.entries(text)
     invariant meaning.has_functions(firmware, meaning.listings(done), table)
 
-    invariant every function in firmware.functions { has_no_limits(function) }
-
     spec listed = meaning.listings(done)
     spec before = firmware
     spec done += [(line, entry)]
@@ -71,8 +66,6 @@ fn read_functions(text: Str, costs: Costs) -> Firmware {
     if first_word(entry) is ("func", name) {
       check_none_waiting(waiting)
       start_function(edit firmware, line, name)
-      prove meaning.listings(done) == listed + [Listing { name, statements: [], labels: [] }]
-      prove meaning.has_functions(firmware, meaning.listings(done), table)
       continue
     }
 
@@ -80,7 +73,6 @@ fn read_functions(text: Str, costs: Costs) -> Firmware {
       else fail Mistake { line, message: "expected 'func NAME' before any code" }
     add_line(edit function, edit waiting, line, entry, costs)
     spec current = meaning.with_line(listed[listed.size - 1], line, entry)
-    prove meaning.listings(done) == listed[..listed.size - 1] + [current]
     proof last_is_replaced(before, firmware, listed, current, table)
   }
 

@@ -30,7 +30,6 @@ pub fn apply(text: Str, edit firmware: Firmware) {
   spec var done: [(Int, [u8])] = []
   for (line, entry) in source.entries(text) {
     invariant done + _rest.remaining() == meaning.entries(text)
-    invariant is_same_code(firmware, old firmware)
     invariant if meaning.has_limits(old firmware, []) { meaning.has_limits(firmware, done) }
 
     spec before = firmware

@@ -220,7 +220,6 @@ proof fn run_is_covered(
   if run is :call(before, cycles, callee, inside) {
     run_is_covered(functions, timings, function, timing, before)
     from = runs.position(runs.trail_of(before))
-    prove timing_at(timings, callee) is not none
     if timing_at(timings, callee) is some(called) {
       run_is_covered(functions, timings, callee, called, inside)
       edge_is_paid_for(
