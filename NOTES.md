@@ -7,6 +7,10 @@
   passes is always safe, which wouldn't be so if a limit counted the runs of the first instruction.
 - **What is firmware?** SPEC.md leaves the processor and the files to us. Firmware is assembly text,
   since limits and routes need its labels. The processor has no cache, interrupts or computed jumps.
+- **Can two loops share one label?** In `jmp test` / `body: …` / `test: …` / `blt …, test` /
+  `blt …, body`, both ways back lead to `test`, just as in one loop with a `continue`. So it's taken
+  as one loop: its limit has to count both ways back, and a limit on `body` has no effect. Refusing
+  it would also refuse such single loops.
 
 ## What must always hold
 1. No path that respects the loop limits costs more than the reported bound.

@@ -39,7 +39,7 @@ last pass through a loop, which leaves it, belongs to the part around the loop.
 
 It exits with 0 for a pass, 1 if the routine can be late or has no bound, 2 for a bad input, and 3 if
 the report couldn't be written. There's no bound if the routine can reach recursion, or a loop that
-has no limit, no way out or more than one way in.
+has no limit, no way out or more than one way in, or two loops that start at one instruction.
 
 ## The inputs
 Each file has one entry on a line, and `;` starts a comment.
@@ -65,7 +65,8 @@ Each file has one entry on a line, and `;` starts a comment.
 **Limits** are lines such as `check_towers.next_tower 7`. That loop goes back to its label at most 7
 times, each time that it's entered. Eight passes are 7 repeats if the loop tests at the bottom, and 8
 if it tests at the top, so the number of passes is always a safe limit. Leave out `--limits` to list
-the loops that need one.
+the loops that need one. Nested loops have to start at different instructions, so put a `nop` between
+their labels if need be.
 
 Limits are believed, and registers aren't tracked. So the bound is only as good as your limits, and
 the route may take branches that no data would.
@@ -78,14 +79,30 @@ verdict. It's proved, against the definition of a path in src/runs.stet, that on
   bound, including its calls.
 - No path can repeat a loop that has no limit, so such a loop prevents a pass.
 
-**Proved.** A routine that has a bound is judged to pass exactly when the bound meets the deadline.
+**Proved.**
+- The firmware that's checked is what the three files say, by the definitions in src/meaning.stet.
+  If the files are accepted, each statement is one instruction, with its own line and the cost that
+  the table gives its mnemonic. Each jump, branch and call leads to what it names, and each
+  instruction has just the limit that's written for it. The routine is the one that you named.
+- A routine that has a bound is judged to pass exactly when the bound meets the deadline.
+- The report begins with PASS for a pass, and otherwise with FAIL. Once the command line is
+  accepted, the exit code is 0 only for a pass.
+
+These proofs begin at the files' bytes and the parsed options, and end at the verdict. They don't
+say that a good input is accepted, or cover the rest of the report.
 
 **Checked on every run.** The breakdown's runs times its own cycles add up to the bound.
 
-**Only tested.** Reading the three files, the printed text and the exit codes. Also that the bound
-is no higher than it has to be, that the route is a real path which costs the bound, and that a bound
-is only refused for a good reason. Those three are compared on thousands of random programs with a
-model that tries every path (src/model.tests).
+**Only tested.** These are compared on thousands of random programs with a model that tries every
+path (src/model.tests). The programs use all 24 instructions, and each has its own costs and layout.
+- Good files are accepted, and a bound is only refused for a good reason.
+- The bound is no higher than it has to be, and it's the number that's printed.
+- The printed route is a real path that respects the limits and costs the bound, and the printed
+  breakdown counts that path. The test follows the report's text, line by line, through the firmware.
+- Two loops whose labels are on one instruction are refused. The proof can't tell them from one loop.
+
+So are the command line, which file each option reads, the other exit codes, and that a mistake is
+refused with its line.
 
 A million instructions take under a second and 250 to 450 MB. The time grows with the number of
 instructions, and with the number of loops that each jump leaves at once.
