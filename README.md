@@ -85,10 +85,10 @@ verdict. It's proved, against the definition of a path in src/runs.stet, that on
   the table gives its mnemonic. Each jump, branch and call leads to what it names, and each
   instruction has just the limit that's written for it. The routine is the one that you named.
 - A routine that has a bound is judged to pass exactly when the bound meets the deadline.
-- The report begins with PASS for a pass, and otherwise with FAIL. Once the command line is
-  accepted, the exit code is 0 only for a pass.
+- The printed report begins with PASS for a pass, and otherwise with FAIL. Once the command line
+  has been read as options, and not as `--help` or a mistake, the exit code is 0 only for a pass.
 
-These proofs begin at the files' bytes and the parsed options, and end at the verdict. They don't
+These proofs begin at the files' bytes and the parsed options, and end at that first word. They don't
 say that a good input is accepted, or cover the rest of the report.
 
 **Checked on every run.** The breakdown's runs times its own cycles add up to the bound.
@@ -99,7 +99,8 @@ path (src/model.tests). The programs use all 24 instructions, and each has its o
 - The bound is no higher than it has to be, and it's the number that's printed.
 - The printed route is a real path that respects the limits and costs the bound, and the printed
   breakdown counts that path. The test follows the report's text, line by line, through the firmware.
-- Two loops whose labels are on one instruction are refused. The proof can't tell them from one loop.
+- Two loops whose labels are on one instruction are refused, unless every way back names the same
+  label. To the proof they're one loop, so only these tests keep one limit from standing for both.
 
 So are the command line, which file each option reads, the other exit codes, and that a mistake is
 refused with its line.

@@ -87,7 +87,11 @@ fn run(options: Options) -> Bool {
       }
   }
 
-  // The report is of that verdict.
+  // What's printed is the report of that verdict.
+  claim if succeeds {
+    any report.render returned text { io.printed() == text.bytes }
+  }
+
   claim before report.render(_, _, deadline, shown) {
     deadline == options.deadline and last verdict.judge returned judged and identical(judged, shown)
   }
@@ -112,7 +116,7 @@ fn report_error(exit_code: u8, message: Str) -> u8 {
 
 fn main() -> u8 {
   // Apart from `--help`, it exits with 0 only for a pass.
-  claim if result == 0 { run returned true or cli.report called }
+  claim if result == 0 { run returned true or cli.read failed _ }
 
   options = cli.read<Options>("longest-time", reject_repeats: true) catch e { return cli.report(e) }
   passes = run(options) catch failure {
