@@ -90,6 +90,28 @@ test "each other reason for having no bound is explained" with scenarios {
   })
 }
 
+// The loop over the towers is entered at `more`, and its body begins with the loop at `wait`.
+const towers = """
+  func f
+    jmp more
+  next_tower:
+  wait: inp r1, 0x12
+    beq r1, r0, wait
+    addi r2, r2, 1
+  more: blt r2, r3, next_tower
+    ret
+  """
+
+test "a loop can't borrow the limit of another label on its instruction" with scenarios {
+  with_example(() => {
+    write_file("asm", towers)
+    write_file("limits", "f.next_tower 2\nf.more 2")
+    result = run_command("asm f --costs costs --limits limits --deadline 99")
+    expect result.exit_code == 1
+    expect result.stdout.starts_with("FAIL: f has no bound\n  line 4: the loop f.wait has no limit")
+  })
+}
+
 fn run_sample(sample: Sample, deadline: Int) -> CommandResult {
   write_file("asm", sample.firmware_text)
   write_file("costs", sample.costs_text)
