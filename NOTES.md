@@ -34,6 +34,8 @@
   mistake, and so is a second limit for one instruction.
 - A loop starts where it's entered. If the code jumps over the body to a test at the bottom, the
   limit goes on the test's label.
+- If a loop starts at an instruction with several labels, its limit goes on the one that it jumps
+  back up to, or if it has no such jump, on the last. A limit on another doesn't apply to it.
 - Every way back to a loop's label counts against its one limit, so nested loops need a label each.
 - If an instruction has several labels, and the ways back to it don't all name the same one, the
   routine has no bound, since one limit would stand for two loops. Falling through names none, so it

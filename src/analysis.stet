@@ -7,8 +7,9 @@ import ./timing { Timing, TooLong }
 
 pub type Cause = no_limit | no_way_out | second_entrance | shared_head | recursion | too_long
 
-// Something that prevents a bound, at one instruction of one function.
-pub data Obstacle { function: Size, at: Size, cause: Cause }
+// Something that prevents a bound, at one instruction of one function. If it's about a loop,
+// `label` is that loop's.
+pub data Obstacle { function: Size, at: Size, cause: Cause, label: Text = "" }
 
 pub data Analysis {
   bound: Count,
@@ -27,7 +28,8 @@ pub fn analyze(firmware: Firmware, routine: Size) -> Analysis {
   for Reached { function, graph, .. } in reached {
     code = firmware.functions[function].code
     nest = Nest.of(graph) catch SecondEntrance { head } {
-      obstacles.push(Obstacle { function, at: head, cause: :second_entrance })
+      label = loop_label(code, graph, head)
+      obstacles.push(Obstacle { function, at: head, cause: :second_entrance, label })
       continue
     }
 
@@ -95,18 +97,29 @@ fn obstacles_in_loops(
   can_return = graph.can_return(code)
   nest.loops.filter_map(found => {
     at = found.head
+    label = loop_label(code, graph, at)
     cause: Cause = if not can_return[at] {
       :no_way_out
     } else if has_two_names(code, graph, at) {
       :shared_head
-    } else if code[at].limit is none {
+    } else if code[at].limit?.label != label {
       :no_limit
     } else {
       return none
     }
 
-    Obstacle { function, at, cause }
+    Obstacle { function, at, cause, label }
   })
+}
+
+// A loop goes by the label that it jumps back up to, or else by the last on its head. The head's
+// other labels may belong to a loop around it, and so may a limit that's written for one of them.
+fn loop_label(code: [Instruction], graph: Graph, head: Size) -> Str {
+  from code
+
+  upward =
+    graph.edges_into(head).first_where(edge => graph.closes_cycle(edge) and edge.from >= head)
+  if upward is some(edge) { code[edge.from].destination } else { code[head].label }
 }
 
 // Ways back to one instruction by two labels were meant as two loops. The graph shows only one, so

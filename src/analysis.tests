@@ -88,6 +88,15 @@ test "one loop can go back by falling through, if it has one label or no other w
   expect outcome(one_way, "f.a 2") == "{2 + 2 * 4 + 1 + 5}"
 }
 
+test "a loop's limit goes on the label that it jumps back up to, or else on its last label" {
+  upward = "func f\na: b: beq r0, r0, a\nret"
+  expect outcome(upward, "f.a 2") == "{2 * 3 + 1 + 5}"
+  expect outcome(upward, "f.b 2") == "no_limit at 2"
+  from_above = "func f\njmp test\nbody: jmp end\nend: test: beq r0, r0, body\nret"
+  expect outcome(from_above, "f.test 2") == "{2 + 2 * 5 + 1 + 5}"
+  expect outcome(from_above, "f.end 2") == "no_limit at 4"
+}
+
 expect outcome("func f\ncall f\nret") == "recursion at 2"
 expect outcome("func f\ncall g\nret\nfunc g\nbeq r0, r0, a\ncall f\na: ret") == "recursion at 6"
 

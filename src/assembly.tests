@@ -52,7 +52,9 @@ fn check_reading(seed: u64) {
       expect instruction.line == step.line and op_of(instruction.flow) == step.op
       expect instruction.cost.cycles == step.price.cycles
       expect instruction.cost.cycles_if_taken == step.price.cycles_if_taken
-      expect instruction.limit == step.limit and instruction.destination == step.destination
+      expect instruction.limit?.repeats == step.limit
+      expect (instruction.limit?.label else "") == step.limit_label
+      expect instruction.destination == step.destination
       expect instruction.label == (step.labels.last() else "")
       expect instruction.has_several_labels == (step.labels.size > 1)
     }

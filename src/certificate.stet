@@ -78,9 +78,9 @@ fn check_edge(code: [Instruction], marks: [Mark?], from: Size, to: Size, spent: 
 }
 
 fn paid_on_entry(instruction: Instruction, mark: Mark) -> i128 {
-  claim result == credit_at(instruction.limit, 0, mark.repeat)
+  claim result == credit_at(instruction.limit?.repeats, 0, mark.repeat)
 
-  if instruction.limit is some(limit) { i128(limit) * mark.repeat } else { 0 }
+  if instruction.limit is some(limit) { i128(limit.repeats) * mark.repeat } else { 0 }
 }
 
 fn check_within(marks: [Mark?], at: Size, head: Size) -> Bool {

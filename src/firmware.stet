@@ -5,14 +5,18 @@ import ./source { Count }
 // Jumps and branches hold a position in their own function. A call holds a function's position.
 pub type Flow = next | jump(Size) | branch(Size) | call(Size) | ret
 
+// How often a loop may repeat, each time that it's entered, and the label that this was written
+// for.
+pub data Limit { repeats: Count, label: Str }
+
 pub data Instruction {
   line: Size,
   cost: Cost,
   flow: Flow,
-  label: Str,  // Its last label, or "".
+  label: Str,                // Its last label, or "".
   has_several_labels: Bool,  // Each may have been meant as a loop of its own.
-  destination: Str,  // The label or the function that it names, or "".
-  limit: Count? = none,  // How often the loop that starts here may repeat, each time it's entered.
+  destination: Str,          // The label or the function that it names, or "".
+  limit: Limit? = none,      // It may have been written for any of its labels.
 }
 
 // It starts at its first instruction. `labels` gives the position of each label.

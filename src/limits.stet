@@ -1,6 +1,6 @@
 // The limits of loops. A line is `check_towers.next_tower 7`, which says that the loop at that
 // label repeats at most 7 times, each time that it's entered.
-import ./firmware { Firmware, Instruction }
+import ./firmware { Firmware, Instruction, Limit }
 import ./meaning
 import ./source { Mistake }
 
@@ -22,6 +22,8 @@ pub spec fn is_same_code(a: Firmware, b: Firmware) -> Bool {
 
 // Puts each limit on the instruction where its loop starts.
 pub fn apply(text: Str, edit firmware: Firmware) {
+  from text, firmware
+
   claim if succeeds { is_same_code(firmware, old firmware) }
   claim if succeeds and meaning.has_limits(old firmware, []) {
     meaning.has_limits(firmware, meaning.entries(text))
@@ -45,7 +47,7 @@ pub fn apply(text: Str, edit firmware: Firmware) {
       fail Mistake { line, message: "the instruction at {name} already has a limit" }
     }
 
-    function.code[at].limit = source.parse_count(line, repeats)
+    function.code[at].limit = Limit { repeats: source.parse_count(line, repeats), label }
     prove meaning.limited_by(entry, firmware) == (position, at)
     prove every place: (Int, Int) {
       meaning.entries_at(done, firmware, place) == meaning.entries_at(done, before, place)

@@ -11,8 +11,10 @@ fn mistake_in(text: Str) -> Text {
 test "a limit goes on its own function's label" {
   var firmware = assembled(two_functions)
   apply("g.a 0 ; once through\nf.b 7", edit firmware)
-  expect firmware.functions[0].code.map(each => each.limit) == [none, 7, none]
-  expect firmware.functions[1].code.map(each => each.limit) == [0, none]
+  expect firmware.functions[0].code.map(each => each.limit)
+    == [none, Limit { repeats: 7, label: "b" }, none]
+  expect firmware.functions[1].code.map(each => each.limit)
+    == [Limit { repeats: 0, label: "a" }, none]
 }
 
 expect mistake_in("f.a") == "1: expected 'FUNCTION.LABEL REPEATS'"

@@ -106,9 +106,15 @@ test "a loop can't borrow the limit of another label on its instruction" with sc
   with_example(() => {
     write_file("asm", towers)
     write_file("limits", "f.next_tower 2\nf.more 2")
-    result = run_command("asm f --costs costs --limits limits --deadline 99")
-    expect result.exit_code == 1
-    expect result.stdout.starts_with("FAIL: f has no bound\n  line 4: the loop f.wait has no limit")
+    expect run_command("asm f --costs costs --limits limits --deadline 99") == CommandResult {
+      exit_code: 1,
+      stdout: "FAIL: f has no bound\n"
+        + "  line 4: the loop f.wait has no limit; the one for f.next_tower doesn't apply to it\n",
+    }
+
+    write_file("limits", "f.wait 50\nf.more 2")
+    expect run_command("asm f --costs costs --limits limits --deadline 623").exit_code == 0
+    expect run_command("asm f --costs costs --limits limits --deadline 622").exit_code == 1
   })
 }
 
@@ -152,7 +158,7 @@ fn check_missing_limits(seed: u64) {
     expect run_sample(without, Int.max_value()) == CommandResult {
       exit_code: 1,
       stdout: "FAIL: {sample.functions[sample.routine].name} has no bound\n"
-        + "  line {head.line}: the loop {listing.name}.{head.labels.last() else ""} has no limit\n",
+        + "  line {head.line}: the loop {listing.name}.{head.limit_label} has no limit\n",
     }
   }
 }

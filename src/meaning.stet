@@ -1,7 +1,7 @@
 // What the three input files say. The readers' claims are stated in these terms, so this file calls
 // none of their code.
 import ./costs { Cost }
-import ./firmware { Firmware, Flow, Function, Instruction }
+import ./firmware { Firmware, Flow, Function, Instruction, Limit }
 
 const blanks = ascii_set(" \t")
 const spaces = ascii_set(" \t\n\r\u{c}")
@@ -180,10 +180,15 @@ pub spec fn entries_at(
   table.filter(entry => limited_by(entry.1, firmware) == place)
 }
 
-// There's just one entry and it gives this limit, or else there's no entry and no limit.
-pub spec fn gives_limit(found: [(Int, [u8])], limit: Int?) -> Bool {
-  repeats = limit else return found.is_empty()
-  found.size == 1 and found[0].1.word_list() is [_, number] and number.parse_digits(10) == repeats
+// There's just one entry and it gives this limit to this label, or else there's no entry and no
+// limit.
+pub spec fn gives_limit(found: [(Int, [u8])], limit: Limit?) -> Bool {
+  given = limit else return found.is_empty()
+  found.size == 1
+    and found[0].1.word_list() is [name, number]
+    and name.cut('.').1 is some(label)
+    and label == given.label
+    and number.parse_digits(10) == given.repeats
 }
 
 // Every instruction has just the limit that the table gives it.

@@ -69,7 +69,9 @@ pub fn has_bound(sample: Sample, function: Int, callers: List<Int> = []) -> Bool
     }
   }
 
-  cycles_are_limited(steps, [0]) and not has_shared_head(steps)
+  cycles_are_limited(steps, [0])
+    and not has_shared_head(steps)
+    and loop_labels(steps).all((head, label) => steps[head].limit_label == label)
 }
 
 // Whenever a path comes back to an instruction, that one has a limit and is the only way in.
@@ -81,10 +83,24 @@ fn cycles_are_limited(steps: [Step], path: List<Int>) -> Bool {
   })
 }
 
+// The label of the loop at each head: the one that it jumps back up to, or else the head's last.
+pub fn loop_labels(steps: [Step]) -> Map<Int, Text> {
+  var labels = Map<Int, Text>()
+  for way in ways_back(steps, [0]) {
+    _ = labels.get_or_insert(
+      way.head,
+      steps[way.head].labels.last() else panic("a head has a label"),
+    )
+    if way.from >= way.head { labels[way.head] = steps[way.from].destination }
+  }
+
+  labels
+}
+
 // The function and the position of each loop that a function can reach. It can't be recursive.
 pub fn loop_heads(sample: Sample, function: Int) -> Set<(Int, Int)> {
   steps = sample.functions[function].steps
-  var heads = Set.of(ways_back(steps, [0]).map(((head, _)) => (function, head)))
+  var heads = Set.of(ways_back(steps, [0]).map(way => (function, way.head)))
   for at in reachable(steps, 0) {
     if steps[at].op is :call(callee) { heads.add_all(loop_heads(sample, callee)) }
   }
@@ -95,21 +111,28 @@ pub fn loop_heads(sample: Sample, function: Int) -> Set<(Int, Int)> {
 // Paths come back to an instruction that has several labels, and not all by the same one.
 fn has_shared_head(steps: [Step]) -> Bool {
   ways = ways_back(steps, [0])
-  ways.any(((head, label)) => {
-    steps[head].labels.size > 1 and ways.any(other => other.0 == head and other.1 != label)
+  ways.any(way => {
+    steps[way.head].labels.size > 1
+      and ways.any(other => other.head == way.head and other.label != way.label)
   })
 }
 
-// Each instruction that a path can come back to, and the label that it names, if it jumps there.
-fn ways_back(steps: [Step], path: List<Int>) -> List<(Int, Text?)> {
+// A step that comes back to an instruction on its path, and the label that it names, if it jumps.
+data WayBack { from: Int, head: Int, label: Text? }
+
+fn ways_back(steps: [Step], path: List<Int>) -> List<WayBack> {
   at = path[path.size - 1]
-  var ways = List<(Int, Text?)>()
+  var ways = List<WayBack>()
   for choice, (to, _) in moves(steps, at) {
     jumps = choice == 1 or steps[at].op is :jump(_)
     if not path.has(to) {
       ways += ways_back(steps, path + [to])
     } else {
-      ways.push((to, if jumps { steps[at].destination } else { none }))
+      ways.push(WayBack {
+        from: at,
+        head: to,
+        label: if jumps { steps[at].destination } else { none },
+      })
     }
   }
 

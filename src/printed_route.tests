@@ -85,7 +85,7 @@ fn Replay.enter(edit self, name: Str, edit frame: Frame) -> Int {
 fn Replay.repeat(edit self, name: Str, count: Int, cycles_each: Int, edit frame: Frame) -> Int {
   head = position(frame)
   function = @sample.functions[frame.function]
-  expect function.steps[head].labels.any(label => name == "{function.name}.{label}")
+  expect name == "{function.name}.{function.steps[head].limit_label}"
   for _ in 0..count {
     expect @follow(name, edit frame) == cycles_each
     expect position(frame) == head

@@ -96,8 +96,10 @@ fn part_name(firmware: Firmware, part: Part) -> Text {
 fn explain(firmware: Firmware, obstacle: Obstacle) -> Text {
   function = firmware.functions[obstacle.function]
   instruction = function.code[obstacle.at]
-  name = loop_name(function, obstacle.at)
+  name = "{function.name}.{obstacle.label}"
   reason = match obstacle.cause {
+    :no_limit if instruction.limit is some(other) =>
+      "the loop {name} has no limit; the one for {function.name}.{other.label} doesn't apply to it"
     :no_limit => "the loop {name} has no limit"
     :no_way_out => "the loop {name} has no way out"
     :second_entrance => "the loop {name} can also be entered in its middle, so no limit applies"
@@ -111,5 +113,6 @@ fn explain(firmware: Firmware, obstacle: Obstacle) -> Text {
 
 // This is how the table of limits names it.
 fn loop_name(function: Function, head: Size) -> Text {
-  "{function.name}.{function.code[head].label}"
+  limit = function.code[head].limit else panic("every loop on a route has a limit")
+  "{function.name}.{limit.label}"
 }

@@ -80,7 +80,7 @@ fn part_of(
   for edge in edges_of(head, code, timing) {
     at = edge.from
     if at != head and timing.marks[at] is some(mark) and mark.repeat > 0 {
-      count = code[at].limit else panic("every loop has a limit")
+      count = code[at].limit?.repeats else panic("every loop has a limit")
       if count > 0 {
         steps.push(Step { leg: :repeats(at, count, mark.repeat), cycles: count * mark.repeat })
       }

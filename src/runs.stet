@@ -101,7 +101,7 @@ pub spec fn is_run(functions: [Function], function: Int, run: Run) -> Bool {
 }
 
 pub spec fn limit_at(code: [Instruction], at: Int) -> Int? {
-  if 0 <= at < code.size and code[at].limit is some(limit) { limit } else { none }
+  if 0 <= at < code.size and code[at].limit is some(limit) { limit.repeats } else { none }
 }
 
 // No loop ever repeats more often than its limit, here or in a call. A loop without one is free.
@@ -167,7 +167,7 @@ pub proof fn one_repeat_is_counted(functions: [Function]) {
     and code[0].cost.cycles_if_taken == 3
   require code[1].flow == :ret and code[1].cost.cycles == 4
 
-  claim if code[0].limit == 1 { not takes_at_most(functions, 0, 7) }
+  claim if code[0].limit?.repeats == 1 { not takes_at_most(functions, 0, 7) }
   claim if code[0].limit is none { not has_every_limit(functions, 0) }
 
   once: Run = :step(:start, 3, 0)
@@ -177,5 +177,5 @@ pub proof fn one_repeat_is_counted(functions: [Function]) {
   prove trail_of(out) == :visit(:visit(:empty, 0, 1), 1, 0)
   prove is_run(functions, 0, once) and is_run(functions, 0, out) and is_run(functions, 0, whole)
   prove cycles_of(whole) == 8
-  prove if code[0].limit == 1 { respects_limits(functions, 0, whole) }
+  prove if code[0].limit?.repeats == 1 { respects_limits(functions, 0, whole) }
 }

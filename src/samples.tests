@@ -2,6 +2,7 @@
 // program. It calls nothing in the real program, and has its own copy of the instruction set.
 import random
 import ./layout { Page, pick, shuffled }
+import ./model
 
 pub type Op = plain | branch(Int) | jump(Int) | call(Int) | ret
 
@@ -15,6 +16,7 @@ pub data Step {
   labels: List<Text> = [],
   destination: Text = "",  // The label or the function that it names.
   limit: Int? = none,
+  limit_label: Text = "",  // The label that the limit is written for.
   line: Int = 0,
 }
 
@@ -79,6 +81,7 @@ pub fn draw(seed: u64) -> Sample {
     }
 
     draw_labels(edit rng, edit steps)
+    draw_limits(edit rng, edit steps)
     functions.push(Listing { name, steps })
   }
 
@@ -90,7 +93,8 @@ pub fn draw(seed: u64) -> Sample {
 
 pub fn Sample.without_limit(self, function: Int, at: Int) -> Sample {
   var functions = copy @functions, rng = random.new(0)
-  functions[function].steps[at].limit = none
+  edit step = functions[function].steps[at]
+  (step.limit, step.limit_label) = (none, "")
   limits_text = write_limits(edit rng, functions)
   Sample { ..self, functions, limits_text }
 }
@@ -129,19 +133,32 @@ fn draw_ops(edit rng: random.Rng, functions: Int, safe_callees: [Int]) -> List<O
   })
 }
 
-// Labels each instruction that's jumped to and some that aren't, and puts limits on the labels.
+// Labels each instruction that's jumped to and some that aren't.
 fn draw_labels(edit rng: random.Rng, edit steps: List<Step>) {
   var unused = shuffled(edit rng, names)
   for at in 0..steps.size {
     is_target = steps.any(step => step.op is :branch(to) | :jump(to) and to == at)
     if not is_target and rng.below(2) == 0 { continue }
     steps[at].labels = unused.split_off(unused.size - pick(edit rng, [1, 1, 1, 1, 1, 2, 2, 3]))
-    if rng.below(30) > 0 { steps[at].limit = rng.below(4) }
   }
 
   for at in 0..steps.size {
     if steps[at].op is :branch(to) | :jump(to) {
       steps[at].destination = pick(edit rng, steps[to].labels)
+    }
+  }
+}
+
+// Puts limits on the labels, whether or not a loop starts there. A loop's is usually on its own.
+fn draw_limits(edit rng: random.Rng, edit steps: List<Step>) {
+  loop_labels = model.loop_labels(steps)
+  for at, edit step in steps {
+    if step.labels.is_empty() or rng.below(30) == 0 { continue }
+    step.limit = rng.below(4)
+    step.limit_label = if loop_labels.get(at) is some(label) and rng.below(5) > 0 {
+      label
+    } else {
+      pick(edit rng, step.labels)
     }
   }
 }
@@ -213,7 +230,7 @@ fn write_limits(edit rng: random.Rng, functions: [Listing]) -> Text {
   for function in functions {
     for step in function.steps {
       limit = step.limit else continue
-      entries.push("{function.name}.{pick(edit rng, step.labels)}{page.gap()}{limit}")
+      entries.push("{function.name}.{step.limit_label}{page.gap()}{limit}")
     }
   }
 

@@ -87,7 +87,7 @@ fn Sweep.reach(edit self, at: Size) {
   var offset = cycles
   if @repeats[at] > 0 {
     limit = @code[at].limit else panic("every loop has a limit")
-    offset = add(offset, limit.checked_mul(@repeats[at]) else fail TooLong { at }, at)
+    offset = add(offset, limit.repeats.checked_mul(@repeats[at]) else fail TooLong { at }, at)
   }
 
   @offsets[at] = offset
