@@ -118,6 +118,28 @@ test "a loop can't borrow the limit of another label on its instruction" with sc
   })
 }
 
+// The outer loop is entered at `inner`, so the nop doesn't give it a start of its own.
+const entered_inside = """
+  func f
+    jmp inner
+  body: div r1, r1, r1
+  outer: nop
+  inner: mul r1, r1, r1
+    beq r1, r2, inner
+    beq r3, r4, body
+    ret
+  """
+
+test "a limit inside a loop isn't dropped without a word" with scenarios {
+  with_example(() => {
+    write_file("asm", entered_inside)
+    write_file("limits", "f.inner 4\nf.outer 4")
+    result = run_command("asm f --costs costs --limits limits --deadline 150")
+    expect result.exit_code == 1
+    expect result.stdout.starts_with("FAIL: f has no bound\n  line 4: ")
+  })
+}
+
 fn run_sample(sample: Sample, deadline: Int) -> CommandResult {
   write_file("asm", sample.firmware_text)
   write_file("costs", sample.costs_text)
