@@ -9,8 +9,9 @@
   since limits and routes need its labels. The processor has no cache, interrupts or computed jumps.
 - **Can two loops share one label?** In `jmp test` / `body: …` / `test: …` / `blt …, test` /
   `blt …, body`, both ways back lead to `test`, just as in one loop with a `continue`. So it's taken
-  as one loop: its limit has to count both ways back, and a limit on `body` has no effect. Refusing
-  it would also refuse such single loops.
+  as one loop, whose limit has to count both ways back. A limit on `body` prevents a pass. But if the
+  developer means two loops and limits only `test`, for the inner one, the routine can pass with too
+  low a bound. Refusing that would also refuse single loops that are written the same way.
 
 ## What must always hold
 1. No path that respects the loop limits costs more than the reported bound.
@@ -30,8 +31,9 @@
   line is a mistake, even in a comment.
 - Loops and recursion that the routine can't reach don't matter, but the whole of each file has to be
   well formed.
-- A limit on a label where no loop starts has no effect. One on a label that doesn't exist is a
-  mistake, and so is a second limit for one instruction.
+- A limit on a label where no loop starts prevents a bound if the label is inside a loop, and
+  otherwise has no effect. One on a label that doesn't exist is a mistake, and so is a second limit
+  for one instruction.
 - A loop starts where it's entered. If the code jumps over the body to a test at the bottom, the
   limit goes on the test's label.
 - If a loop starts at an instruction with several labels, its limit goes on the one that it jumps
@@ -39,6 +41,7 @@
 - Every way back to a loop's label counts against its one limit, so nested loops need a label each.
 - If an instruction has several labels, and the ways back to it don't all name the same one, the
   routine has no bound, since one limit would stand for two loops. Falling through names none, so it
-  differs from any jump. A `nop` between the labels separates the loops.
+  differs from any jump. A `nop` between the labels separates the loops, if the outer one is
+  entered at its own label.
 - A loop that can't be left, such as `halt: jmp halt`, prevents a pass even if it has a limit.
 - If several routes tie, one is shown, and it's the same one each time.

@@ -39,7 +39,8 @@ last pass through a loop, which leaves it, belongs to the part around the loop.
 
 It exits with 0 for a pass, 1 if the routine can be late or has no bound, 2 for a bad input, and 3 if
 the report couldn't be written. There's no bound if the routine can reach recursion, or a loop that
-has no limit, no way out or more than one way in, or two loops that start at one instruction.
+has no limit, no way out or more than one way in, or two loops that start at one instruction, or a
+limit inside a loop on a label where no loop starts.
 
 ## The inputs
 Each file has one entry on a line, and `;` starts a comment.
@@ -65,8 +66,11 @@ Each file has one entry on a line, and `;` starts a comment.
 **Limits** are lines such as `check_towers.next_tower 7`. That loop goes back to its label at most 7
 times, each time that it's entered. Eight passes are 7 repeats if the loop tests at the bottom, and 8
 if it tests at the top, so the number of passes is always a safe limit. Leave out `--limits` to list
-the loops that need one. Nested loops have to start at different instructions, so put a `nop` between
-their labels if need be.
+the loops that need one, by the labels that their limits go on.
+
+A loop starts where it's entered, and nested loops have to start at different instructions. So put a
+`nop` between their labels if need be, and enter the outer loop at its own label. **If two of your
+loops are listed as one, its limit has to count the repeats of both.**
 
 Limits are believed, and registers aren't tracked. So the bound is only as good as your limits, and
 the route may take branches that no data would.

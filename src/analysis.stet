@@ -1,11 +1,18 @@
 // Times a routine and each function that it can reach, callees first, or says why it has no bound.
 import ./control_flow { Graph }
 import ./firmware { Firmware, Function, Instruction }
-import ./loops { Nest, SecondEntrance }
+import ./loops { Loop, Nest, SecondEntrance }
 import ./source { Count }
 import ./timing { Timing, TooLong }
 
-pub type Cause = no_limit | no_way_out | second_entrance | shared_head | recursion | too_long
+pub type Cause =
+  | no_limit
+  | stray_limit
+  | no_way_out
+  | second_entrance
+  | shared_head
+  | recursion
+  | too_long
 
 // Something that prevents a bound, at one instruction of one function. If it's about a loop,
 // `label` is that loop's.
@@ -95,21 +102,31 @@ fn obstacles_in_loops(
   nest: Nest,
 ) -> List<Obstacle> {
   can_return = graph.can_return(code)
-  nest.loops.filter_map(found => {
-    at = found.head
-    label = loop_label(code, graph, at)
-    cause: Cause = if not can_return[at] {
-      :no_way_out
-    } else if has_two_names(code, graph, at) {
-      :shared_head
-    } else if code[at].limit?.label != label {
-      :no_limit
-    } else {
-      return none
+  var obstacles = List<Obstacle>()
+  for Loop { head, members } in nest.loops {
+    label = loop_label(code, graph, head)
+
+    // Such a limit may be meant for a second loop, whose repeats the graph counts as this one's.
+    for at in members {
+      if code[at].limit is not none and not graph.is_loop_head(at) {
+        obstacles.push(Obstacle { function, at, cause: :stray_limit, label })
+      }
     }
 
-    Obstacle { function, at, cause, label }
-  })
+    cause: Cause = if not can_return[head] {
+      :no_way_out
+    } else if has_two_names(code, graph, head) {
+      :shared_head
+    } else if code[head].limit?.label != label {
+      :no_limit
+    } else {
+      continue
+    }
+
+    obstacles.push(Obstacle { function, at: head, cause, label })
+  }
+
+  obstacles
 }
 
 // A loop goes by the label that it jumps back up to, or else by the last on its head. The head's

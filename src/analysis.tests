@@ -69,8 +69,8 @@ test "nor can they if one of them goes back by falling through" {
       beq r3, r4, body
       ret
     """
-  expect outcome(text, each("f.inner 4", "f.outer 4", "f.inner 4\nf.body 4", ""))
-    == "shared_head at 5"
+  expect outcome(text, each("f.inner 4", "f.outer 4", "")) == "shared_head at 5"
+  expect outcome(text, "f.inner 4\nf.body 4") == "stray_limit at 3, shared_head at 5"
 }
 
 test "a nop between the labels makes them two loops, which need a limit each" {
@@ -95,6 +95,13 @@ test "a loop's limit goes on the label that it jumps back up to, or else on its 
   from_above = "func f\njmp test\nbody: jmp end\nend: test: beq r0, r0, body\nret"
   expect outcome(from_above, "f.test 2") == "{2 + 2 * 5 + 1 + 5}"
   expect outcome(from_above, "f.end 2") == "no_limit at 4"
+}
+
+test "a limit where no loop starts prevents a bound inside a loop, and has no effect elsewhere" {
+  text = "func f\nbefore: jmp test\nbody: nop\ntest: beq r0, r0, body\nafter: ret\ndead: jmp dead"
+  expect outcome(text, "f.body 2") == "stray_limit at 3, no_limit at 4"
+  expect outcome(text, "f.body 2\nf.test 2") == "stray_limit at 3"
+  expect outcome(text, "f.test 2\nf.before 9\nf.after 9\nf.dead 9") == "{2 + 2 * 4 + 1 + 5}"
 }
 
 expect outcome("func f\ncall f\nret") == "recursion at 2"

@@ -33,6 +33,10 @@ pub fn Graph.edges_into(self, at: Size) -> [Edge] { @edges[@edge_starts[at]..@ed
 
 pub fn Graph.closes_cycle(self, edge: Edge) -> Bool { @rank[edge.to] <= @rank[edge.from] }
 
+pub fn Graph.is_loop_head(self, at: Size) -> Bool {
+  @edges_into(at).any(edge => @closes_cycle(edge))
+}
+
 // Says for each instruction whether a path leads from it to a `ret`.
 pub fn Graph.can_return(self, code: [Instruction]) -> List<Bool> {
   var can_return = List.filled(code.size, false)

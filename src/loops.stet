@@ -21,7 +21,7 @@ pub fn Nest.of(graph: Graph) -> Nest {
 
   // An inner head is later in the order than the heads around it.
   for head in reverse graph.order {
-    if graph.edges_into(head).any(edge => graph.closes_cycle(edge)) { nest.collapse(graph, head) }
+    if graph.is_loop_head(head) { nest.collapse(graph, head) }
   }
 
   nest

@@ -134,9 +134,11 @@ test "a limit inside a loop isn't dropped without a word" with scenarios {
   with_example(() => {
     write_file("asm", entered_inside)
     write_file("limits", "f.inner 4\nf.outer 4")
-    result = run_command("asm f --costs costs --limits limits --deadline 150")
-    expect result.exit_code == 1
-    expect result.stdout.starts_with("FAIL: f has no bound\n  line 4: ")
+    expect run_command("asm f --costs costs --limits limits --deadline 150") == CommandResult {
+      exit_code: 1,
+      stdout: "FAIL: f has no bound\n  line 4: no loop starts at f.outer, so its limit can't apply; "
+        + "the one for f.inner has to count every way back\n",
+    }
   })
 }
 

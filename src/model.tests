@@ -72,6 +72,15 @@ pub fn has_bound(sample: Sample, function: Int, callers: List<Int> = []) -> Bool
   cycles_are_limited(steps, [0])
     and not has_shared_head(steps)
     and loop_labels(steps).all((head, label) => steps[head].limit_label == label)
+    and not within_loops(steps).any(at => steps[at].limit is not none)
+}
+
+// The instructions that a path can pass more than once, though no loop starts there.
+pub fn within_loops(steps: [Step]) -> Set<Int> {
+  heads = loop_labels(steps)
+  reachable(steps, 0).filter(at => {
+    not heads.has(at) and moves(steps, at).any(((to, _)) => reachable(steps, to).has(at))
+  })
 }
 
 // Whenever a path comes back to an instruction, that one has a limit and is the only way in.

@@ -66,7 +66,7 @@ fn add_leg(edit text: Text, firmware: Firmware, function: Function, leg: Leg) {
     }
     :inside_call(callee) => text.add("inside {firmware.functions[callee].name}")
     :repeats(head, count, cycles_each) => text.add(
-      "{count.with_noun("repeat")} of {loop_name(function, head)}, at {cycles_each.with_commas()} each"
+      "{count.with_noun("repeat")} of {limit_name(function, head)}, at {cycles_each.with_commas()} each"
     )
   }
 }
@@ -90,7 +90,7 @@ fn breakdown(firmware: Firmware, costliest: Route) -> Text {
 
 fn part_name(firmware: Firmware, part: Part) -> Text {
   function = firmware.functions[part.function]
-  if part.head is some(head) { loop_name(function, head) } else { function.name }
+  if part.head is some(head) { limit_name(function, head) } else { function.name }
 }
 
 fn explain(firmware: Firmware, obstacle: Obstacle) -> Text {
@@ -98,9 +98,12 @@ fn explain(firmware: Firmware, obstacle: Obstacle) -> Text {
   instruction = function.code[obstacle.at]
   name = "{function.name}.{obstacle.label}"
   reason = match obstacle.cause {
-    :no_limit if instruction.limit is some(other) =>
-      "the loop {name} has no limit; the one for {function.name}.{other.label} doesn't apply to it"
+    :no_limit if instruction.limit is not none => "the loop {name} has no limit; "
+      + "the one for {limit_name(function, obstacle.at)} doesn't apply to it"
     :no_limit => "the loop {name} has no limit"
+    :stray_limit =>
+      "no loop starts at {limit_name(function, obstacle.at)}, so its limit can't apply; "
+        + "the one for {name} has to count every way back"
     :no_way_out => "the loop {name} has no way out"
     :second_entrance => "the loop {name} can also be entered in its middle, so no limit applies"
     :shared_head => "two loops start at {name}; put a nop between their labels, and limit each"
@@ -111,8 +114,8 @@ fn explain(firmware: Firmware, obstacle: Obstacle) -> Text {
   "  line {instruction.line}: {reason}\n"
 }
 
-// This is how the table of limits names it.
-fn loop_name(function: Function, head: Size) -> Text {
-  limit = function.code[head].limit else panic("every loop on a route has a limit")
+// What the table of limits calls an instruction. For a loop on a route, that's the loop's own name.
+fn limit_name(function: Function, at: Size) -> Text {
+  limit = function.code[at].limit else panic("it's only asked of an instruction with a limit")
   "{function.name}.{limit.label}"
 }

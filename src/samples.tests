@@ -149,11 +149,14 @@ fn draw_labels(edit rng: random.Rng, edit steps: List<Step>) {
   }
 }
 
-// Puts limits on the labels, whether or not a loop starts there. A loop's is usually on its own.
+// Puts limits on the labels, whether or not a loop starts there. A loop's is usually on its own
+// label, and there's seldom one within a loop, since either fault prevents a bound.
 fn draw_limits(edit rng: random.Rng, edit steps: List<Step>) {
   loop_labels = model.loop_labels(steps)
+  within_loops = model.within_loops(steps)
   for at, edit step in steps {
     if step.labels.is_empty() or rng.below(30) == 0 { continue }
+    if within_loops.has(at) and rng.below(20) > 0 { continue }
     step.limit = rng.below(4)
     step.limit_label = if loop_labels.get(at) is some(label) and rng.below(5) > 0 {
       label
