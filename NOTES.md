@@ -44,4 +44,5 @@
   differs from any jump. A `nop` between the labels separates the loops, if the outer one is
   entered at its own label.
 - A loop that can't be left, such as `halt: jmp halt`, prevents a pass even if it has a limit.
+- A function's other loops aren't listed while one of its loops has more than one way in.
 - If several routes tie, one is shown, and it's the same one each time.

@@ -38,9 +38,13 @@ route is a part, and is shown once. A part's own cycles leave out the parts that
 last pass through a loop, which leaves it, belongs to the part around the loop.
 
 It exits with 0 for a pass, 1 if the routine can be late or has no bound, 2 for a bad input, and 3 if
-the report couldn't be written. There's no bound if the routine can reach recursion, or a loop that
-has no limit, no way out or more than one way in, or two loops that start at one instruction, or a
-limit inside a loop on a label where no loop starts.
+the report couldn't be written. A closed pipe ends it with 141.
+
+There's no bound if the routine can reach any of these:
+- recursion
+- a loop that has no limit, no way out or more than one way in
+- two loops whose labels are on one instruction
+- a limit inside a loop, on a label where no loop starts
 
 ## The inputs
 Each file has one entry on a line, and `;` starts a comment.
@@ -83,11 +87,15 @@ verdict. It's proved, against the definition of a path in src/runs.stet, that on
   bound, including its calls.
 - No path can repeat a loop that has no limit, so such a loop prevents a pass.
 
+To the proof, a loop is an instruction that a path comes back to. So two loops that start at one
+instruction are one loop, and their limit counts both.
+
 **Proved.**
 - The firmware that's checked is what the three files say, by the definitions in src/meaning.stet.
   If the files are accepted, each statement is one instruction, with its own line and the cost that
   the table gives its mnemonic. Each jump, branch and call leads to what it names, and each
-  instruction has just the limit that's written for it. The routine is the one that you named.
+  instruction has just the limit that's written for one of its labels. The routine is the one that
+  you named.
 - A routine that has a bound is judged to pass exactly when the bound meets the deadline.
 - The printed report begins with PASS for a pass, and otherwise with FAIL. Once the command line
   has been read as options, and not as `--help` or a mistake, the exit code is 0 only for a pass.
@@ -103,11 +111,14 @@ path (src/model.tests). The programs use all 24 instructions, and each has its o
 - The bound is no higher than it has to be, and it's the number that's printed.
 - The printed route is a real path that respects the limits and costs the bound, and the printed
   breakdown counts that path. The test follows the report's text, line by line, through the firmware.
+- A loop that has no way out prevents a pass even if it has a limit. The proved bound only covers
+  paths that return.
 - Two loops whose labels are on one instruction are refused, unless every way back names the same
-  label. To the proof they're one loop, so only these tests keep one limit from standing for both.
+  label. A loop never takes another label's limit, and a limit inside a loop is never ignored. These
+  are also tried on nested loops whose cycles are known as they're written (src/nested_loops.tests).
 
 So are the command line, which file each option reads, the other exit codes, and that a mistake is
 refused with its line.
 
-A million instructions take under a second and 250 to 450 MB. The time grows with the number of
-instructions, and with the number of loops that each jump leaves at once.
+A million instructions take up to a second and a half, and 200 to 550 MB. The time grows with the
+number of instructions, and with the number of loops that each jump leaves at once.
