@@ -1,0 +1,73 @@
+// The limits of loops, each for the chain of calls that it was written with.
+//
+// The chains are kept as a tree, with each under the one that's a call shorter. So a search can
+// follow them all at once, a call at a time, and never has to look at a whole stack of calls.
+
+import ./source { Count }
+
+// An instruction: its function's position in the firmware, and its own position in that.
+pub data Place { function: Size, at: Size }
+
+// How often a loop may repeat, each time that it's entered, and the label that this was written
+// for.
+pub data Limit { repeats: Count, label: Str }
+
+// Stands for some calls that a limit's chain begins with. They're numbered from 1.
+pub type Chain = Size
+
+// A plain limit's chain.
+const no_calls: Chain = 0
+
+// An instruction that comes after a chain.
+data Link { chain: Chain, place: Place }
+
+pub type LimitTable {
+  // Chain n is `links[n - 1]`, and `longer` leads the other way.
+  links: List<Link> = [],
+  longer: Map<Link, Chain> = Map(),
+  limits: Map<Link, Limit> = Map(),
+}
+
+pub fn LimitTable.new() -> LimitTable { LimitTable {} }
+
+pub fn LimitTable.chain_count(self) -> Size { @links.size }
+
+// Returns the limit that's written for just these calls.
+pub fn LimitTable.get(self, calls: [Place], place: Place) -> Limit? {
+  var chain = no_calls
+  for call in calls { chain = try @longer.get(Link { chain, place: call }) }
+  @limits.get(Link { chain, place })
+}
+
+pub fn LimitTable.put(edit self, calls: [Place], place: Place, limit: Limit) {
+  from self, limit
+
+  var chain = no_calls
+  for call in calls { chain = @extend(chain, call) }
+  @limits[Link { chain, place }] = limit
+}
+
+fn LimitTable.extend(edit self, chain: Chain, call: Place) -> Chain {
+  link = Link { chain, place: call }
+  if @longer.get(link) is some(known) { return known }
+  @links.push(link)
+  @longer[link] = @links.size
+  @links.size
+}
+
+// Given the chains that some calls end with, longest first, returns those that they end with after
+// one more. The chain of no calls is left out, since it's always there.
+pub fn LimitTable.after_call(self, chains: [Chain], call: Place) -> List<Chain> {
+  var after = chains.filter_map(chain => @longer.get(Link { chain, place: call }))
+  if @longer.get(Link { chain: no_calls, place: call }) is some(chain) { after.push(chain) }
+  after
+}
+
+// Returns the limit that wins, after calls that end with these chains.
+pub fn LimitTable.winner(self, chains: [Chain], place: Place) -> Limit? {
+  for chain in chains {
+    if @limits.get(Link { chain, place }) is some(limit) { return limit }
+  }
+
+  @limits.get(Link { chain: no_calls, place })
+}
