@@ -1,6 +1,8 @@
-// Times a routine and each function that it can reach, callees first, or says why it has no bound.
+// Times a routine, and each function in each context that it can reach, callees first, or says why
+// it has no bound.
+import ./context { Context }
 import ./control_flow { Graph }
-import ./firmware { Firmware, Function, Instruction }
+import ./firmware { Firmware, Instruction }
 import ./loops { Loop, Nest, SecondEntrance }
 import ./source { Count }
 import ./timing { Timing, TooLong }
@@ -14,15 +16,20 @@ pub type Cause =
   | recursion
   | too_long
 
-// Something that prevents a bound, at one instruction of one function. If it's about a loop,
-// `label` is that loop's.
-pub data Obstacle { function: Size, at: Size, cause: Cause, label: Text = "" }
+// Something that prevents a bound, at one instruction of one function.
+pub data Obstacle {
+  function: Size,
+  at: Size,
+  cause: Cause,
+  label: Text = "",           // If it's about a loop, that loop's.
+  limit_label: Text? = none,  // If it's about a limit that's on the wrong label, that label.
+}
 
 pub data Analysis {
   bound: Count,
-  // By each function's position in the firmware. One that the routine can't reach has none.
+  // By each context's position. One that the routine can't reach has none.
   timings: List<Timing?>,
-  // The functions that it can reach, each before any that it calls.
+  // The positions of those that it can reach, each before any that it calls.
   callers_first: List<Size>,
 }
 
@@ -30,9 +37,10 @@ pub data NoBound { obstacles: List<Obstacle> }
 
 // It reports every loop that lacks a limit, and not just the first, in the order of the source.
 pub fn analyze(firmware: Firmware, routine: Size) -> Analysis {
-  var obstacles = List<Obstacle>(), timings = List<Timing?>.filled(firmware.functions.size, none)
-  reached = callees_first(firmware.functions, routine, edit obstacles)
-  for Reached { function, graph, .. } in reached {
+  var obstacles = List<Obstacle>(), timings = List<Timing?>.filled(context.count(firmware), none)
+  reached = callees_first(firmware, routine, edit obstacles)
+  for Reached { context, graph, .. } in reached {
+    function = context.function
     code = firmware.functions[function].code
     nest = Nest.of(graph) catch SecondEntrance { head } {
       label = loop_label(code, graph, head)
@@ -40,9 +48,11 @@ pub fn analyze(firmware: Firmware, routine: Size) -> Analysis {
       continue
     }
 
-    obstacles.append(obstacles_in_loops(function, code, graph, nest))
+    obstacles.append(obstacles_in_loops(firmware, context, graph, nest))
     if not obstacles.is_empty() { continue }
-    timings[function] = Timing.of(code, graph, nest, timings) catch TooLong { at } {
+    timings[context.position(firmware)] = Timing.of(
+      firmware, context, graph, nest, timings,
+    ) catch TooLong { at } {
       obstacles.push(Obstacle { function, at, cause: :too_long })
       continue
     }
@@ -54,40 +64,42 @@ pub fn analyze(firmware: Firmware, routine: Size) -> Analysis {
   }
 
   bound = timings[routine]?.bound else panic("the routine is timed last")
-  Analysis { bound, timings, callers_first: reached.map(each => each.function).reversed() }
+  Analysis {
+    bound,
+    timings,
+    callers_first: reached.map(each => each.context.position(firmware)).reversed(),
+  }
 }
 
 // `searched` is how many of the function's instructions have been searched for calls.
-type Reached { function: Size, graph: Graph, searched: Size = 0 }
+type Reached { context: Context, graph: Graph, searched: Size = 0 }
 type Progress = unseen | open | done
 
 // The search keeps its own stack, since calls may nest to any depth.
 fn callees_first(
-  functions: [Function],
+  firmware: Firmware,
   routine: Size,
   edit obstacles: List<Obstacle>,
 ) -> List<Reached> {
-  var progress = List.filled(functions.size, Progress.unseen), finished = List<Reached>()
-  var stack: List<Reached> = [
-    Reached { function: routine, graph: Graph.of(functions[routine].code) },
-  ]
+  var progress = List.filled(context.count(firmware), Progress.unseen), finished = List<Reached>()
+  var stack: List<Reached> = [Reached.of(firmware, Context { function: routine })]
   progress[routine] = :open
   while edit stack.last() is some(caller) {
-    function = caller.function
     at = caller.graph.order.get(caller.searched) else {
-      progress[function] = :done
+      progress[caller.context.position(firmware)] = :done
       finished.push(stack.remove(stack.size - 1))
       continue
     }
 
     caller.searched += 1
-    :call(callee) = functions[function].code[at].flow else continue
-    match progress[callee] {
+    callee = caller.context.callee(firmware, at) else continue
+    position = callee.position(firmware)
+    match progress[position] {
       :unseen => {
-        progress[callee] = :open
-        stack.push(Reached { function: callee, graph: Graph.of(functions[callee].code) })
+        progress[position] = :open
+        stack.push(Reached.of(firmware, callee))
       }
-      :open => obstacles.push(Obstacle { function, at, cause: :recursion })
+      :open => obstacles.push(Obstacle { function: caller.context.function, at, cause: :recursion })
       :done => {}
     }
   }
@@ -95,12 +107,18 @@ fn callees_first(
   finished
 }
 
+fn Reached.of(firmware: Firmware, take context: Context) -> Reached {
+  Reached { graph: Graph.of(firmware.functions[context.function].code), context }
+}
+
 fn obstacles_in_loops(
-  function: Size,
-  code: [Instruction],
+  firmware: Firmware,
+  context: Context,
   graph: Graph,
   nest: Nest,
 ) -> List<Obstacle> {
+  function = context.function
+  code = firmware.functions[function].code
   can_return = graph.can_return(code)
   var obstacles = List<Obstacle>()
   for Loop { head, members } in nest.loops {
@@ -108,22 +126,25 @@ fn obstacles_in_loops(
 
     // Such a limit may be meant for a second loop, whose repeats the graph counts as this one's.
     for at in members {
-      if code[at].limit is not none and not graph.is_loop_head(at) {
-        obstacles.push(Obstacle { function, at, cause: :stray_limit, label })
-      }
+      if code[at].label == "" or graph.is_loop_head(at) { continue }
+      limit = context.limit_at(firmware, at) else continue
+      obstacles.push(Obstacle {
+        function,
+        at,
+        cause: :stray_limit,
+        label,
+        limit_label: limit.label,
+      })
     }
 
-    cause: Cause = if not can_return[head] {
-      :no_way_out
+    limit_label = context.limit_at(firmware, head)?.label
+    if not can_return[head] {
+      obstacles.push(Obstacle { function, at: head, cause: :no_way_out, label })
     } else if has_two_names(code, graph, head) {
-      :shared_head
-    } else if code[head].limit?.label != label {
-      :no_limit
-    } else {
-      continue
+      obstacles.push(Obstacle { function, at: head, cause: :shared_head, label })
+    } else if limit_label != label {
+      obstacles.push(Obstacle { function, at: head, cause: :no_limit, label, limit_label })
     }
-
-    obstacles.push(Obstacle { function, at: head, cause, label })
   }
 
   obstacles

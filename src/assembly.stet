@@ -21,7 +21,6 @@ type Waiting { count: Size = 0, last: Str = "", line: Size = 0 }
 // In the result, every edge leads to an instruction, and every call to a function.
 pub fn parse(text: Str, costs: Costs) -> Firmware {
   claim if succeeds { meaning.is_assembled(result, text, costs.file) }
-  claim if succeeds { meaning.has_limits(result, []) }
 
   var firmware = read_functions(text, costs)
   spec listed = meaning.listings(meaning.entries(text))
@@ -47,10 +46,6 @@ fn read_functions(text: Str, costs: Costs) -> Firmware {
   spec table = meaning.entries(costs.file)
   claim if succeeds {
     meaning.has_functions(result, meaning.listings(meaning.entries(text)), table)
-  }
-
-  claim if succeeds {
-    every function in result.functions { has_no_limits(function) }
   }
 
   var firmware = Firmware { functions: [], by_name: Map() }, waiting = Waiting {}

@@ -1,4 +1,5 @@
 import ./helpers { assembled, loaded }
+import ./limit_table { Place }
 import ./samples { Op }
 
 fn mistake_in(text: Str) -> Text {
@@ -52,8 +53,9 @@ fn check_reading(seed: u64) {
       expect instruction.line == step.line and op_of(instruction.flow) == step.op
       expect instruction.cost.cycles == step.price.cycles
       expect instruction.cost.cycles_if_taken == step.price.cycles_if_taken
-      expect instruction.limit?.repeats == step.limit
-      expect (instruction.limit?.label else "") == step.limit_label
+      limit = read.limits.get([], Place { function: position, at })
+      expect limit?.repeats == step.limit
+      expect (limit?.label else "") == step.limit_label
       expect instruction.destination == step.destination
       expect instruction.label == (step.labels.last() else "")
       expect instruction.has_several_labels == (step.labels.size > 1)

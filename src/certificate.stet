@@ -3,84 +3,100 @@
 //
 // Entering a loop pays in advance for all of its repeats, and each repeat has to fit in what was
 // paid for it. So a run has never spent more than the `arrival` of the instruction that it's at.
-import ./firmware { Function, Instruction }
+// The check finds each call's context for itself, so a timing for other calls can't stand in.
+import ./context { Context }
+import ./firmware { Firmware }
+import ./limit_table { Place }
 import ./runs { Run, Trail }
 import ./source { Count }
 import ./timing { Mark, Timing }
 
 part proofs/certificate
 
-pub fn confirms(functions: [Function], timings: [Timing?], routine: Size, bound: Count) -> Bool {
-  claim if result { runs.takes_at_most(functions, routine, bound) }
-  claim if result { runs.has_every_limit(functions, routine) }
+pub fn confirms(firmware: Firmware, timings: [Timing?], routine: Size, bound: Count) -> Bool {
+  claim if result { runs.takes_at_most(firmware, routine, bound) }
+  claim if result { runs.has_every_limit(firmware, routine) }
 
-  if timings.size != functions.size or routine >= timings.size { return false }
-  if timings[routine]?.bound != bound { return false }
-  for function, timed in timings {
-    if timed is some(timing) and not check_function(functions[function].code, timing, timings) {
-      return false
-    }
+  if checked_bound(firmware, timings, Context { function: routine }) != bound { return false }
+  for timed in timings {
+    if timed is some(timing) and not check_function(firmware, timing, timings) { return false }
   }
 
-  proof bounds_hold(functions, timings, routine, bound)
+  proof bounds_hold(firmware, timings, routine, bound)
   true
 }
 
-fn check_function(code: [Instruction], timing: Timing, timings: [Timing?]) -> Bool {
-  claim if result { timing_holds(code, timing, timings) }
+// It's none unless there's a timing for just this context.
+fn checked_bound(firmware: Firmware, timings: [Timing?], context: Context) -> Count? {
+  claim result == timing_in(firmware, timings, context)?.bound
 
+  timing = try (try timings.get(context.position(firmware)))
+  if timing.context == context { timing.bound } else { none }
+}
+
+fn check_function(firmware: Firmware, timing: Timing, timings: [Timing?]) -> Bool {
+  claim if result { timing_holds(firmware, timing, timings) }
+
+  function = firmware.functions.get(timing.context.function) else return false
+  code = function.code
   if timing.marks.size != code.size or code.is_empty() { return false }
   start = timing.marks[0] else return false
-  if start.enclosing is not none or start.arrival < paid_on_entry(code[0], start) { return false }
+  if start.enclosing is not none
+      or start.arrival < paid_on_entry(firmware, timing.context, 0, start) {
+    return false
+  }
+
   for at in 0..code.size {
-    if not check_instruction(code, timing, timings, at) { return false }
+    if not check_instruction(firmware, timing, timings, at) { return false }
   }
 
   true
 }
 
 // This works out where an instruction can go for itself, and doesn't trust the analysis's edges.
-fn check_instruction(code: [Instruction], timing: Timing, timings: [Timing?], at: Size) -> Bool {
-  require at < code.size and timing.marks.size == code.size
-  claim if result { instruction_holds(code, timing, timings, at) }
+fn check_instruction(firmware: Firmware, timing: Timing, timings: [Timing?], at: Size) -> Bool {
+  require timing.context.function < firmware.functions.size and at < timing.marks.size
+  require timing.marks.size == firmware.functions[timing.context.function].code.size
+  claim if result { instruction_holds(firmware, timing, timings, at) }
 
-  marks = timing.marks
-  mark = marks[at] else return true
+  code = firmware.functions[timing.context.function].code
+  mark = timing.marks[at] else return true
   if_through = i128(mark.arrival) + code[at].cost.cycles
   if_taken = i128(mark.arrival) + code[at].cost.cycles_if_taken
   match code[at].flow {
-    :next => check_edge(code, marks, at, at + 1, if_through)
-    :jump(to) => check_edge(code, marks, at, to, if_taken)
-    :branch(to) =>
-      check_edge(code, marks, at, at + 1, if_through) and check_edge(code, marks, at, to, if_taken)
-    :call(callee) => callee < timings.size
-      and timings[callee] is some(called)
-      and check_edge(code, marks, at, at + 1, if_through + called.bound)
+    :next => check_edge(firmware, timing, at, at + 1, if_through)
+    :jump(to) => check_edge(firmware, timing, at, to, if_taken)
+    :branch(to) => check_edge(firmware, timing, at, at + 1, if_through)
+      and check_edge(firmware, timing, at, to, if_taken)
+    :call(_) => timing.context.callee(firmware, at) is some(callee)
+      and checked_bound(firmware, timings, callee) is some(inside)
+      and check_edge(firmware, timing, at, at + 1, if_through + inside)
     :ret => if_through <= timing.bound
   }
 }
 
 // `spent` is the most that a run can have spent by the end of the edge.
-fn check_edge(code: [Instruction], marks: [Mark?], from: Size, to: Size, spent: i128) -> Bool {
-  require marks.size == code.size
-  claim if result { edge_holds(code, marks, from, to, spent) }
+fn check_edge(firmware: Firmware, timing: Timing, from: Size, to: Size, spent: i128) -> Bool {
+  claim if result { edge_holds(firmware, timing, from, to, spent) }
 
+  marks = timing.marks
   if to >= marks.size { return false }
   target = marks[to] else return false
-  if spent <= target.arrival - paid_on_entry(code[to], target) {
+  if spent <= target.arrival - paid_on_entry(firmware, timing.context, to, target) {
     head = target.enclosing else return true
     return check_within(marks, from, head)
   }
 
-  code[to].limit is not none
+  timing.context.limit_at(firmware, to) is not none
     and spent <= i128(target.arrival) + target.repeat
     and check_within(marks, from, to)
 }
 
-fn paid_on_entry(instruction: Instruction, mark: Mark) -> i128 {
-  claim result == credit_at(instruction.limit?.repeats, 0, mark.repeat)
+fn paid_on_entry(firmware: Firmware, context: Context, at: Size, mark: Mark) -> i128 {
+  claim result == credit_at(limit_in(firmware, context, at), 0, mark.repeat)
 
-  if instruction.limit is some(limit) { i128(limit.repeats) * mark.repeat } else { 0 }
+  if mark.repeat == 0 { return 0 }
+  if context.limit_at(firmware, at) is some(limit) { i128(limit.repeats) * mark.repeat } else { 0 }
 }
 
 fn check_within(marks: [Mark?], at: Size, head: Size) -> Bool {

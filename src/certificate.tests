@@ -9,12 +9,12 @@ test "the analysis's bound is confirmed, and no longer is with a cycle taken off
     sample = samples.draw(u64(seed))
     firmware = loaded(sample)
     timed = analysis.analyze(firmware, sample.routine) catch NoBound { .. } { continue }
-    expect confirms(firmware.functions, timed.timings, sample.routine, timed.bound)
+    expect confirms(firmware, timed.timings, sample.routine, timed.bound)
 
     var lowered = copy timed.timings
     edit timing = lowered[sample.routine] else panic("the routine is timed")
     timing.bound -= 1
-    expect not confirms(firmware.functions, lowered, sample.routine, timed.bound - 1)
+    expect not confirms(firmware, lowered, sample.routine, timed.bound - 1)
   }
 }
 
@@ -22,5 +22,5 @@ test "a bound isn't confirmed for a higher limit, or for none" {
   text = "func f\na: call g\nbeq r0, r0, a\nret\nfunc g\nb: beq r0, r0, b\nret"
   timed = analysis.analyze(limited(text, "f.a 0\ng.b 2"), 0)
   changed = limited(text, each("f.a 1\ng.b 2", "f.a 0\ng.b 3", "f.a 0", "g.b 2"))
-  expect not confirms(changed.functions, timed.timings, 0, timed.bound)
+  expect not confirms(changed, timed.timings, 0, timed.bound)
 }

@@ -1,13 +1,9 @@
 // A program as the analysis sees it: what each instruction costs, and where control goes next.
 import ./costs { Cost, Cycles }
-import ./source { Count }
+import ./limit_table { LimitTable }
 
 // Jumps and branches hold a position in their own function. A call holds a function's position.
 pub type Flow = next | jump(Size) | branch(Size) | call(Size) | ret
-
-// How often a loop may repeat, each time that it's entered, and the label that this was written
-// for.
-pub data Limit { repeats: Count, label: Str }
 
 pub data Instruction {
   line: Size,
@@ -16,13 +12,16 @@ pub data Instruction {
   label: Str,                // Its last label, or "".
   has_several_labels: Bool,  // Each may have been meant as a loop of its own.
   destination: Str,          // The label or the function that it names, or "".
-  limit: Limit? = none,      // It may have been written for any of its labels.
 }
 
 // It starts at its first instruction. `labels` gives the position of each label.
 pub data Function { name: Str, line: Size, code: List<Instruction>, labels: Map<Str, Size> }
 
-pub data Firmware { functions: List<Function>, by_name: Map<Str, Size> }
+pub data Firmware {
+  functions: List<Function>,
+  by_name: Map<Str, Size>,
+  limits: LimitTable = LimitTable(),
+}
 
 // One way out of an instruction. `cycles` leaves out the time inside a function that it calls.
 pub data Edge { from: Size, to: Size, is_taken: Bool, cycles: Cycles }

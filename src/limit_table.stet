@@ -32,8 +32,19 @@ pub fn LimitTable.new() -> LimitTable { LimitTable {} }
 
 pub fn LimitTable.chain_count(self) -> Size { @links.size }
 
-// Returns the limit that's written for just these calls.
+// The limit that's written for just these calls. The claims about limits are stated in terms of it.
+pub spec fn LimitTable.written(self, calls: [Place], place: Place) -> Limit? {
+  @limits.get(Link { chain: try chain_of(@longer, calls), place })
+}
+
+spec fn chain_of(longer: Map<Link, Chain>, calls: [Place]) -> Chain? {
+  call = calls.last() else return no_calls
+  longer.get(Link { chain: try chain_of(longer, calls[..calls.size - 1]), place: call })
+}
+
 pub fn LimitTable.get(self, calls: [Place], place: Place) -> Limit? {
+  claim result == @written(calls, place)
+
   var chain = no_calls
   for call in calls { chain = try @longer.get(Link { chain, place: call }) }
   @limits.get(Link { chain, place })
@@ -53,6 +64,13 @@ fn LimitTable.extend(edit self, chain: Chain, call: Place) -> Chain {
   @links.push(link)
   @longer[link] = @links.size
   @links.size
+}
+
+// The chains that some calls end with, longest first.
+pub spec fn LimitTable.chains_after(self, calls: [Place]) -> [Chain] {
+  if calls.is_empty() { return [] }
+  shorter = @chains_after(calls[1..])
+  if chain_of(@longer, calls) is some(chain) { [chain] + shorter } else { shorter }
 }
 
 // Given the chains that some calls end with, longest first, returns those that they end with after

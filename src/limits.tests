@@ -8,13 +8,16 @@ fn mistake_in(text: Str) -> Text {
   "accepted"
 }
 
+fn plain_limits(firmware: Firmware, function: Size) -> List<Limit?> {
+  size = firmware.functions[function].code.size
+  List.filled_by(size, at => firmware.limits.get([], Place { function, at }))
+}
+
 test "a limit goes on its own function's label" {
   var firmware = assembled(two_functions)
   apply("g.a 0 ; once through\nf.b 7", edit firmware)
-  expect firmware.functions[0].code.map(each => each.limit)
-    == [none, Limit { repeats: 7, label: "b" }, none]
-  expect firmware.functions[1].code.map(each => each.limit)
-    == [Limit { repeats: 0, label: "a" }, none]
+  expect plain_limits(firmware, 0) == [none, Limit { repeats: 7, label: "b" }, none]
+  expect plain_limits(firmware, 1) == [Limit { repeats: 0, label: "a" }, none]
 }
 
 expect mistake_in("f.a") == "1: expected 'FUNCTION.LABEL REPEATS'"

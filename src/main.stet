@@ -61,12 +61,10 @@ fn load(options: Options, inputs: Inputs) -> Firmware {
     fail located(options.firmware, e)
   }
 
-  spec assembled = firmware
   limits.apply(source.decode(inputs.limits), edit firmware) catch e {
     fail located(options.limits else panic("an empty table has no mistakes"), e)
   }
 
-  proof limits.code_is_still_assembled(assembled, firmware, inputs.firmware, inputs.costs)
   firmware
 }
 

@@ -1,7 +1,8 @@
 // What the three input files say. The readers' claims are stated in these terms, so this file calls
 // none of their code.
 import ./costs { Cost }
-import ./firmware { Firmware, Flow, Function, Instruction, Limit }
+import ./firmware { Firmware, Flow, Function, Instruction }
+import ./limit_table { Limit, Place }
 
 const blanks = ascii_set(" \t")
 const spaces = ascii_set(" \t\n\r\u{c}")
@@ -159,25 +160,34 @@ pub spec fn is_assembled(firmware: Firmware, assembly: [u8], costs: [u8]) -> Boo
     and every function in firmware.functions { is_linked(function, firmware.by_name) }
 }
 
-// The function and the instruction that an entry such as `f.again 7` is about.
-pub spec fn limited_by(entry: [u8], firmware: Firmware) -> (Int, Int)? {
-  (name, label) = (try entry.word_list().first()).cut('.')
-  function = try position_in(firmware.by_name, name)
-  labels = (try firmware.functions.get(function)).labels
-  (function, try position_in(labels, try label))
+// The instruction that a name such as `f.again` is on.
+pub spec fn place_of(name: [u8], functions: [Function], by_name: Map<Str, Size>) -> Place? {
+  (function_name, label) = name.cut('.')
+  function = try position_in(by_name, function_name)
+  Place { function, at: try position_in((try functions.get(function)).labels, try label) }
 }
 
-pub spec fn position_in(positions: Map<Str, Size>, name: [u8]) -> Int? {
+// The calls and the instruction that an entry such as `f.again 7` is about.
+pub spec fn limited_by(
+  entry: [u8],
+  functions: [Function],
+  by_name: Map<Str, Size>,
+) -> ([Place], Place)? {
+  ([], try place_of(try entry.word_list().first(), functions, by_name))
+}
+
+pub spec fn position_in(positions: Map<Str, Size>, name: [u8]) -> Size? {
   if name.size <= Size.max_items() and is_utf8(name) { positions.get(name) } else { none }
 }
 
-// The entries for one instruction in a table of limits.
+// The entries for some calls and an instruction, in a table of limits.
 pub spec fn entries_at(
   table: [(Int, [u8])],
   firmware: Firmware,
-  place: (Int, Int),
+  calls: [Place],
+  place: Place,
 ) -> [(Int, [u8])] {
-  table.filter(entry => limited_by(entry.1, firmware) == place)
+  table.filter(entry => limited_by(entry.1, firmware.functions, firmware.by_name) == (calls, place))
 }
 
 // There's just one entry and it gives this limit to this label, or else there's no entry and no
@@ -191,13 +201,10 @@ pub spec fn gives_limit(found: [(Int, [u8])], limit: Limit?) -> Bool {
     and number.parse_digits(10) == given.repeats
 }
 
-// Every instruction has just the limit that the table gives it.
+// For any calls, every instruction has just the limit that the table gives it.
 pub spec fn has_limits(firmware: Firmware, table: [(Int, [u8])]) -> Bool {
-  every function in 0..firmware.functions.size {
-    code = firmware.functions[function].code
-    every at in 0..code.size {
-      gives_limit(entries_at(table, firmware, (function, at)), code[at].limit)
-    }
+  every calls: [Place], place: Place {
+    gives_limit(entries_at(table, firmware, calls, place), firmware.limits.written(calls, place))
   }
 }
 

@@ -1,7 +1,8 @@
 // Puts a verdict into words.
 import unicode
 import ./analysis { Analysis, Obstacle }
-import ./firmware { Firmware, Function }
+import ./context { Context }
+import ./firmware { Firmware }
 import ./route { Leg, Part, Route }
 import ./source { Count }
 import ./verdict { Verdict }
@@ -40,21 +41,21 @@ fn summary(bound: Count, deadline: Count) -> Text {
 }
 
 fn add_part(edit text: Text, firmware: Firmware, part: Part, width: Size) {
-  function = firmware.functions[part.function]
   unit = if part.head is none { "call" } else { "repeat" }
   cycles = part.steps.sum(step => step.cycles)
   text.add("  One {unit} of {part_name(firmware, part)}: {cycles.with_noun("cycle")}\n")
   for step in part.steps {
     text.add("    {step.cycles.with_commas().pad_start(width)}  ")
-    add_leg(edit text, firmware, function, step.leg)
+    add_leg(edit text, firmware, part.context, step.leg)
     text.add("\n")
   }
 }
 
-fn add_leg(edit text: Text, firmware: Firmware, function: Function, leg: Leg) {
+fn add_leg(edit text: Text, firmware: Firmware, context: Context, leg: Leg) {
+  code = firmware.functions[context.function].code
   match leg {
     :stretch(stretch) => {
-      (first, last) = (function.code[stretch.first], function.code[stretch.last])
+      (first, last) = (code[stretch.first], code[stretch.last])
       if stretch.first == stretch.last {
         text.add("line {first.line}")
       } else {
@@ -64,9 +65,9 @@ fn add_leg(edit text: Text, firmware: Firmware, function: Function, leg: Leg) {
       if stretch.is_taken { text.add(", jumping to {last.destination}") }
       if last.flow is :ret { text.add(", returning") }
     }
-    :inside_call(callee) => text.add("inside {firmware.functions[callee].name}")
+    :inside_call(callee) => text.add("inside {call_name(firmware, callee)}")
     :repeats(head, count, cycles_each) => text.add(
-      "{count.with_noun("repeat")} of {limit_name(function, head)}, at {cycles_each.with_commas()} each"
+      "{count.with_noun("repeat")} of {loop_name(firmware, context, head)}, at {cycles_each.with_commas()} each"
     )
   }
 }
@@ -89,8 +90,17 @@ fn breakdown(firmware: Firmware, costliest: Route) -> Text {
 }
 
 fn part_name(firmware: Firmware, part: Part) -> Text {
-  function = firmware.functions[part.function]
-  if part.head is some(head) { limit_name(function, head) } else { function.name }
+  head = part.head else return call_name(firmware, part.context)
+  loop_name(firmware, part.context, head)
+}
+
+fn call_name(firmware: Firmware, context: Context) -> Text {
+  firmware.functions[context.function].name
+}
+
+fn loop_name(firmware: Firmware, context: Context, head: Size) -> Text {
+  limit = context.limit_at(firmware, head) else panic("a loop on a route has a limit")
+  "{call_name(firmware, context)}.{limit.label}"
 }
 
 fn explain(firmware: Firmware, obstacle: Obstacle) -> Text {
@@ -98,12 +108,14 @@ fn explain(firmware: Firmware, obstacle: Obstacle) -> Text {
   instruction = function.code[obstacle.at]
   name = "{function.name}.{obstacle.label}"
   reason = match obstacle.cause {
-    :no_limit if instruction.limit is not none => "the loop {name} has no limit; "
-      + "the one for {limit_name(function, obstacle.at)} doesn't apply to it"
+    :no_limit if obstacle.limit_label is some(label) =>
+      "the loop {name} has no limit; the one for {function.name}.{label} doesn't apply to it"
     :no_limit => "the loop {name} has no limit"
-    :stray_limit =>
-      "no loop starts at {limit_name(function, obstacle.at)}, so its limit can't apply; "
+    :stray_limit => {
+      label = obstacle.limit_label else panic("a stray limit has a label")
+      "no loop starts at {function.name}.{label}, so its limit can't apply; "
         + "the one for {name} has to count every way back"
+    }
     :no_way_out => "the loop {name} has no way out"
     :second_entrance => "the loop {name} can also be entered in its middle, so no limit applies"
     :shared_head => "two loops start at {name}; put a nop between their labels, and limit each"
@@ -112,10 +124,4 @@ fn explain(firmware: Firmware, obstacle: Obstacle) -> Text {
   }
 
   "  line {instruction.line}: {reason}\n"
-}
-
-// What the table of limits calls an instruction. For a loop on a route, that's the loop's own name.
-fn limit_name(function: Function, at: Size) -> Text {
-  limit = function.code[at].limit else panic("it's only asked of an instruction with a limit")
-  "{function.name}.{limit.label}"
 }

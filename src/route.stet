@@ -1,6 +1,8 @@
-// The costliest route, in parts: one for a call of each function on it, and one for a repeat of
-// each loop. A part is given once however often it runs, so a route of 2^50 calls is still short.
+// The costliest route, in parts: one for a call in each context on it, and one for a repeat of each
+// of its loops. A part is given once however often it runs, so a route of 2^50 calls is still
+// short.
 import ./analysis { Analysis }
+import ./context { Context }
 import ./firmware { Edge, Firmware, Instruction }
 import ./source { Count }
 import ./timing { Timing }
@@ -10,13 +12,13 @@ pub data Stretch { first: Size, last: Size, is_taken: Bool }
 
 pub type Leg =
   | stretch(Stretch)
-  | inside_call(callee: Size)
+  | inside_call(callee: Context)
   | repeats(head: Size, count: Count, cycles_each: Count)
 
 pub data Step { leg: Leg, cycles: Count }
 
 pub data Part {
-  function: Size,
+  context: Context,
   head: Size?,  // It's none for a whole function.
   steps: List<Step>,
   runs: Count,        // How often the whole route goes through this part.
@@ -31,22 +33,21 @@ pub type Route { pub readonly parts: List<Part>, pub readonly bound: Count }
 pub fn Route.of(firmware: Firmware, routine: Size, analysis: Analysis) -> Route {
   claim result.bound == analysis.bound
 
-  var parts = List<Part>(), calls = List<Count>.filled(firmware.functions.size, 0)
+  var parts = List<Part>(), calls = List<Count>.filled(analysis.timings.size, 0)
   calls[routine] = 1
-  for function in analysis.callers_first {
-    if calls[function] == 0 { continue }
-    code = firmware.functions[function].code
-    timing = analysis.timings[function] else panic("a function that's reached is timed")
+  for position in analysis.callers_first {
+    if calls[position] == 0 { continue }
+    timing = analysis.timings[position] else panic("a function that's reached is timed")
 
     // No count can overflow, since each run of a part takes at least one of the bound's cycles.
     var repeats = Map<Size, Count>()
-    whole = part_of(function, none, calls[function], code, timing, analysis.timings)
-    count_runs(whole, edit calls, edit repeats)
+    whole = part_of(firmware, none, calls[position], timing, analysis.timings)
+    count_runs(firmware, whole, edit calls, edit repeats)
     parts.push(whole)
     for head in reverse timing.repeats_by.keys() {
       runs = repeats.get(head) else continue
-      inner = part_of(function, head, runs, code, timing, analysis.timings)
-      count_runs(inner, edit calls, edit repeats)
+      inner = part_of(firmware, head, runs, timing, analysis.timings)
+      count_runs(firmware, inner, edit calls, edit repeats)
       parts.push(inner)
     }
   }
@@ -58,29 +59,30 @@ pub fn Route.of(firmware: Firmware, routine: Size, analysis: Analysis) -> Route 
   Route { parts, bound: analysis.bound }
 }
 
-fn count_runs(part: Part, edit calls: [Count], edit repeats: Map<Size, Count>) {
+fn count_runs(firmware: Firmware, part: Part, edit calls: [Count], edit repeats: Map<Size, Count>) {
   for step in part.steps {
     match step.leg {
       :stretch(_) => {}
-      :inside_call(callee) => calls[callee] += part.runs
+      :inside_call(callee) => calls[callee.position(firmware)] += part.runs
       :repeats(head, count, _) => repeats.get_or_insert(head, 0) += part.runs * count
     }
   }
 }
 
 fn part_of(
-  function: Size,
+  firmware: Firmware,
   head: Size?,
   runs: Count,
-  code: [Instruction],
   timing: Timing,
   timings: [Timing?],
 ) -> Part {
+  context = timing.context
+  code = firmware.functions[context.function].code
   var steps = List<Step>(), own_cycles: Count = 0
   for edge in edges_of(head, code, timing) {
     at = edge.from
     if at != head and timing.marks[at] is some(mark) and mark.repeat > 0 {
-      count = code[at].limit?.repeats else panic("every loop has a limit")
+      count = context.limit_at(firmware, at)?.repeats else panic("every loop has a limit")
       if count > 0 {
         steps.push(Step { leg: :repeats(at, count, mark.repeat), cycles: count * mark.repeat })
       }
@@ -88,13 +90,14 @@ fn part_of(
 
     add_instruction(edit steps, edge)
     own_cycles += edge.cycles
-    if code[at].flow is :call(callee) {
-      cycles = timings[callee]?.bound else panic("a function that's called is timed")
+    if context.callee(firmware, at) is some(callee) {
+      cycles =
+        timings[callee.position(firmware)]?.bound else panic("a function that's called is timed")
       steps.push(Step { leg: :inside_call(callee), cycles })
     }
   }
 
-  Part { function, head, steps, runs, own_cycles }
+  Part { context, head, steps, runs, own_cycles }
 }
 
 // Returns the edges of a loop's costliest repeat, or else of the function's costliest path. There

@@ -13,7 +13,7 @@ type Replay {
 }
 
 fn Replay.follow(edit self, function: Int, head: Size?, edit trail: Trail) {
-  position = @parts.find_where(part => part.function == function and part.head == head)
+  position = @parts.find_where(part => part.context.function == function and part.head == head)
     else panic("the route leads to a part that it doesn't have")
   @runs[position] += 1
   for step in copy @parts[position].steps {
@@ -23,8 +23,8 @@ fn Replay.follow(edit self, function: Int, head: Size?, edit trail: Trail) {
         @execute(function, at, stretch.is_taken and at == stretch.last, edit trail)
       }
       :inside_call(callee) => {
-        expect @last_op == :call(callee)
-        @call(callee)
+        expect @last_op == :call(callee.function)
+        @call(callee.function)
       }
       :repeats(inner, count, _) => for _ in 0..count { @follow(function, inner, edit trail) }
     }

@@ -1,6 +1,7 @@
 // What it means for firmware to run, and to respect its limits. The claims are stated in these
 // terms, so this file knows nothing of how the analysis finds loops or times them.
-import ./firmware { Function, Instruction }
+import ./firmware { Firmware, Function, Instruction }
+import ./limit_table { Limit, LimitTable, Place }
 
 // A path from the start of a function, as far as it has got. Each case adds one instruction and its
 // cycles. Registers are ignored, so a branch can always go either way.
@@ -100,75 +101,110 @@ pub spec fn is_run(functions: [Function], function: Int, run: Run) -> Bool {
   }
 }
 
-pub spec fn limit_at(code: [Instruction], at: Int) -> Int? {
-  if 0 <= at < code.size and code[at].limit is some(limit) { limit.repeats } else { none }
+// The limit that applies after some calls, each directly inside the one before. It's the one for
+// all of them, or failing that, for all but the first, and so on down to the plain limit.
+pub spec fn limit_after(limits: LimitTable, calls: [Place], place: Place) -> Limit? {
+  if limits.written(calls, place) is some(limit) { return limit }
+  if calls.is_empty() { none } else { limit_after(limits, calls[1..], place) }
+}
+
+pub spec fn place_at(firmware: Firmware, function: Int, at: Int) -> Place? {
+  if 0 <= at < code_of(firmware.functions, function).size { Place { function, at } } else { none }
+}
+
+// Here and below, `calls` are all those that led from the routine to `function`.
+pub spec fn limit_at(firmware: Firmware, calls: [Place], function: Int, at: Int) -> Int? {
+  limit_after(firmware.limits, calls, try place_at(firmware, function, at))?.repeats
+}
+
+// The calls that have been made once the run makes the one that it has got to.
+pub spec fn with_call(firmware: Firmware, calls: [Place], function: Int, run: Run) -> [Place] {
+  if place_at(firmware, function, position(trail_of(run))) is some(call) {
+    calls + [call]
+  } else {
+    calls
+  }
 }
 
 // No loop ever repeats more often than its limit, here or in a call. A loop without one is free.
-pub spec fn respects_limits(functions: [Function], function: Int, run: Run) -> Bool {
+pub spec fn respects_limits(firmware: Firmware, calls: [Place], function: Int, run: Run) -> Bool {
   if trail_of(run) is :visit(_, at, repeats)
-      and limit_at(code_of(functions, function), at) is some(limit)
+      and limit_at(firmware, calls, function, at) is some(limit)
       and repeats > limit {
     return false
   }
 
   match run {
     :start => true
-    :step(before, _, _) | :ret(before, _) => respects_limits(functions, function, before)
-    :call(before, _, callee, inside) =>
-      respects_limits(functions, function, before) and respects_limits(functions, callee, inside)
+    :step(before, _, _) | :ret(before, _) => respects_limits(firmware, calls, function, before)
+    :call(before, _, callee, inside) => respects_limits(firmware, calls, function, before)
+      and respects_limits(firmware, with_call(firmware, calls, function, before), callee, inside)
   }
 }
 
 // At some point the run repeats a loop that has no limit, here or in a call.
-pub spec fn meets_unlimited_loop(functions: [Function], function: Int, run: Run) -> Bool {
+pub spec fn meets_unlimited_loop(
+  firmware: Firmware,
+  calls: [Place],
+  function: Int,
+  run: Run,
+) -> Bool {
   if trail_of(run) is :visit(_, at, repeats)
       and repeats > 0
-      and limit_at(code_of(functions, function), at) is none {
+      and limit_at(firmware, calls, function, at) is none {
     return true
   }
 
   match run {
     :start => false
-    :step(before, _, _) | :ret(before, _) => meets_unlimited_loop(functions, function, before)
-    :call(before, _, callee, inside) => meets_unlimited_loop(functions, function, before)
-      or meets_unlimited_loop(functions, callee, inside)
+    :step(before, _, _) | :ret(before, _) => meets_unlimited_loop(firmware, calls, function, before)
+    :call(before, _, callee, inside) => meets_unlimited_loop(firmware, calls, function, before)
+      or meets_unlimited_loop(
+        firmware,
+        with_call(firmware, calls, function, before),
+        callee,
+        inside,
+      )
   }
 }
 
-// No path from the function's start to its return that respects the limits costs more than
-// `cycles`.
-pub spec fn takes_at_most(functions: [Function], function: Int, cycles: Int) -> Bool {
+// No path from the routine's start to its return that respects the limits costs more than `cycles`.
+pub spec fn takes_at_most(firmware: Firmware, routine: Int, cycles: Int) -> Bool {
   every run: Run {
-    if is_run(functions, function, run)
+    if is_run(firmware.functions, routine, run)
         and run is :ret(_, _)
-        and respects_limits(functions, function, run) {
+        and respects_limits(firmware, [], routine, run) {
       cycles_of(run) <= cycles
     }
   }
 }
 
 // No path repeats a loop that has no limit, even one that breaks other limits or never returns.
-pub spec fn has_every_limit(functions: [Function], function: Int) -> Bool {
+pub spec fn has_every_limit(firmware: Firmware, routine: Int) -> Bool {
   every run: Run {
-    if is_run(functions, function, run) { not meets_unlimited_loop(functions, function, run) }
+    if is_run(firmware.functions, routine, run) {
+      not meets_unlimited_loop(firmware, [], routine, run)
+    }
   }
 }
 
 // Definitions that no run could meet would make any bound true. So this shows that they allow just
 // what they should of `a: beq r0, r1, a` and `ret`, at 1 or 3 cycles and at 4, with a limit of 1.
-pub proof fn one_repeat_is_counted(functions: [Function]) {
+pub proof fn one_repeat_is_counted(firmware: Firmware) {
+  spec functions = firmware.functions
+
   require functions.size == 1 and functions[0].code.size == 2
 
   spec code = functions[0].code
+  spec limit = firmware.limits.written([], Place { function: 0, at: 0 })
 
   require code[0].flow == :branch(0)
     and code[0].cost.cycles == 1
     and code[0].cost.cycles_if_taken == 3
   require code[1].flow == :ret and code[1].cost.cycles == 4
 
-  claim if code[0].limit?.repeats == 1 { not takes_at_most(functions, 0, 7) }
-  claim if code[0].limit is none { not has_every_limit(functions, 0) }
+  claim if limit?.repeats == 1 { not takes_at_most(firmware, 0, 7) }
+  claim if limit is none { not has_every_limit(firmware, 0) }
 
   once: Run = :step(:start, 3, 0)
   out: Run = :step(once, 1, 1)
@@ -177,5 +213,5 @@ pub proof fn one_repeat_is_counted(functions: [Function]) {
   prove trail_of(out) == :visit(:visit(:empty, 0, 1), 1, 0)
   prove is_run(functions, 0, once) and is_run(functions, 0, out) and is_run(functions, 0, whole)
   prove cycles_of(whole) == 8
-  prove if code[0].limit?.repeats == 1 { respects_limits(functions, 0, whole) }
+  prove if limit?.repeats == 1 { respects_limits(firmware, [], 0, whole) }
 }

@@ -1,11 +1,12 @@
-// Times one function, by collapsing its loops from the inside out.
+// Times a function in one context, by collapsing its loops from the inside out.
 //
 // Without the edges that close them, a loop's members have no cycles, so one sweep in the graph's
 // order finds the longest way to each. That gives the loop's costliest repeat. The code around the
 // loop then pays for every repeat on the way in, and goes on through the loop once more to leave
 // it.
+import ./context { Context }
 import ./control_flow { Graph }
-import ./firmware { Edge, Instruction }
+import ./firmware { Edge, Firmware }
 import ./loops { Nest }
 import ./source { Count }
 
@@ -20,6 +21,7 @@ pub data Mark {
 }
 
 pub data Timing {
+  context: Context,
   bound: Count,
   marks: List<Mark?>,  // An instruction that can't be reached has none.
   // The costliest route, backward: its `ret`, the edge into each instruction, and for each loop's
@@ -33,7 +35,8 @@ pub data Timing {
 pub data TooLong { at: Size }
 
 type Sweep {
-  code: [Instruction],
+  firmware: read Firmware,
+  context: read Context,
   graph: read Graph,
   nest: read Nest,
   callees: [Timing?],
@@ -43,11 +46,19 @@ type Sweep {
   came_by: List<Edge?>,
 }
 
-// Each loop has to have a limit and a way out, and each function that's called has to be in
-// `callees`, at its position in the firmware.
-pub fn Timing.of(code: [Instruction], graph: Graph, nest: Nest, callees: [Timing?]) -> Timing {
+// Each loop has to have a limit and a way out, and the context of each call has to be in `callees`,
+// at its position.
+pub fn Timing.of(
+  firmware: Firmware,
+  context: Context,
+  graph: Graph,
+  nest: Nest,
+  callees: [Timing?],
+) -> Timing {
+  code = firmware.functions[context.function].code
   var sweep = Sweep {
-    code,
+    firmware,
+    context,
     graph,
     nest,
     callees,
@@ -78,7 +89,7 @@ pub fn Timing.of(code: [Instruction], graph: Graph, nest: Nest, callees: [Timing
   }
 
   (bound, last) = longest else panic("a function whose loops all have a way out can return")
-  Timing { bound, marks, last, came_by: take sweep.came_by, repeats_by }
+  Timing { context, bound, marks, last, came_by: take sweep.came_by, repeats_by }
 }
 
 // Finds the longest way to an instruction within its enclosing loop, and pays for its own repeats.
@@ -86,7 +97,7 @@ fn Sweep.reach(edit self, at: Size) {
   (cycles, edge) = @longest_into(at, from_head: @nest.enclosing[at], closing: false)
   var offset = cycles
   if @repeats[at] > 0 {
-    limit = @code[at].limit else panic("every loop has a limit")
+    limit = @context.limit_at(@firmware, at) else panic("every loop has a limit")
     offset = add(offset, limit.repeats.checked_mul(@repeats[at]) else fail TooLong { at }, at)
   }
 
@@ -100,7 +111,7 @@ fn Sweep.longest_into(self, at: Size, from_head: Size?, closing: Bool) -> (Count
   var longest: Count = 0, last_edge: Edge? = none
   for edge in @graph.edges_into(at) {
     if @graph.closes_cycle(edge) != closing { continue }
-    var cycles = add(edge.cycles, time_in_callee(@code[edge.from], @callees), at)
+    var cycles = add(edge.cycles, @time_in_callee(edge.from), at)
 
     // The edge may leave several collapsed loops at once.
     var inner: Size? = edge.from
@@ -115,9 +126,9 @@ fn Sweep.longest_into(self, at: Size, from_head: Size?, closing: Bool) -> (Count
   (longest, last_edge)
 }
 
-fn time_in_callee(instruction: Instruction, callees: [Timing?]) -> Count {
-  :call(callee) = instruction.flow else return 0
-  callees[callee]?.bound else panic("a function is timed before its callers")
+fn Sweep.time_in_callee(self, at: Size) -> Count {
+  callee = @context.callee(@firmware, at) else return 0
+  @callees[callee.position(@firmware)]?.bound else panic("a function is timed before its callers")
 }
 
 fn arrival_at(marks: [Mark?], head: Size) -> Count {

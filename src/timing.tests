@@ -2,9 +2,9 @@ import ./helpers { limited }
 
 // The costs are: nop 1, mul 10, div 100, beq 1 or 3 if taken, jmp 2 and ret 5.
 fn bound_of(body: Str, limits: Str = "") -> Int {
-  code = limited("func f\n{body}", limits).functions[0].code
-  graph = Graph.of(code)
-  Timing.of(code, graph, Nest.of(graph), []).bound
+  firmware = limited("func f\n{body}", limits)
+  graph = Graph.of(firmware.functions[0].code)
+  Timing.of(firmware, Context { function: 0 }, graph, Nest.of(graph), []).bound
 }
 
 const mul = "mul r1, r1, r1"

@@ -10,7 +10,7 @@ pub type Verdict = passes(Analysis) | too_slow(Analysis) | no_bound(List<Obstacl
 pub fn judge(firmware: Firmware, routine: Size, deadline: Count) -> Verdict {
   // No path that respects the loop limits costs more than the bound. It's checked on every call.
   claim if result is :passes(timed) | :too_slow(timed) {
-    runs.takes_at_most(firmware.functions, routine, timed.bound)
+    runs.takes_at_most(firmware, routine, timed.bound)
   }
 
   // A routine that has a bound passes exactly when the bound meets the deadline.
@@ -19,14 +19,14 @@ pub fn judge(firmware: Firmware, routine: Size, deadline: Count) -> Verdict {
 
   // A routine that passes has a limit for each loop that it can reach, and can't overrun within
   // them.
-  claim if result is :passes(_) { runs.has_every_limit(firmware.functions, routine) }
-  claim if result is :passes(_) { runs.takes_at_most(firmware.functions, routine, deadline) }
+  claim if result is :passes(_) { runs.has_every_limit(firmware, routine) }
+  claim if result is :passes(_) { runs.takes_at_most(firmware, routine, deadline) }
 
   timed = analysis.analyze(firmware, routine) catch NoBound { obstacles } {
     return :no_bound(obstacles)
   }
 
-  if not certificate.confirms(firmware.functions, timed.timings, routine, timed.bound) {
+  if not certificate.confirms(firmware, timed.timings, routine, timed.bound) {
     panic("the analysis gave a bound that its check doesn't confirm")
   }
 

@@ -17,10 +17,6 @@ proof fn last_is_replaced(
   claim meaning.has_functions(after, listed[..last] + [current], costs)
 }
 
-spec fn has_no_limits(function: Function) -> Bool {
-  every instruction in function.code { instruction.limit is none }
-}
-
 spec fn without_target(instruction: Instruction) -> Instruction {
   flow: Flow = match instruction.flow {
     :jump(_) => :jump(0)

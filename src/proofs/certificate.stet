@@ -22,88 +22,87 @@ spec fn is_within(marks: [Mark?], at: Int, head: Int) -> Bool {
   arrival_at(marks, outer) < mark.arrival and is_within(marks, outer, head)
 }
 
+spec fn limit_in(firmware: Firmware, context: Context, at: Int) -> Int? {
+  if 0 <= at <= Size.largest() { context.limit_at(firmware, at)?.repeats } else { none }
+}
+
 // What has been paid for the repeats that a loop has left.
 spec fn credit_at(limit: Int?, repeats: Int, cycles_each: Int) -> Int {
   if limit is some(most) { (most - repeats) * cycles_each } else { 0 }
 }
 
-spec fn edge_holds(code: [Instruction], marks: [Mark?], from: Int, to: Int, spent: Int) -> Bool {
-  target = mark_at(marks, to) else return false
-  limit = runs.limit_at(code, to)
+spec fn edge_holds(firmware: Firmware, timing: Timing, from: Int, to: Int, spent: Int) -> Bool {
+  target = mark_at(timing.marks, to) else return false
+  limit = limit_in(firmware, timing.context, to)
   goes_on = spent + credit_at(limit, 0, target.repeat) <= target.arrival
-    and (if target.enclosing is some(head) { is_within(marks, from, head) } else { true })
-  repeats =
-    limit is not none and spent <= target.arrival + target.repeat and is_within(marks, from, to)
+    and (if target.enclosing is some(head) { is_within(timing.marks, from, head) } else { true })
+  repeats = limit is not none
+    and spent <= target.arrival + target.repeat
+    and is_within(timing.marks, from, to)
   goes_on or repeats
 }
 
-spec fn instruction_holds(
-  code: [Instruction],
-  timing: Timing,
-  timings: [Timing?],
-  at: Int,
-) -> Bool {
-  require 0 <= at < code.size
+spec fn instruction_holds(firmware: Firmware, timing: Timing, timings: [Timing?], at: Int) -> Bool {
+  require 0 <= at < runs.code_of(firmware.functions, timing.context.function).size
 
-  marks = timing.marks
-  mark = mark_at(marks, at) else return true
+  code = runs.code_of(firmware.functions, timing.context.function)
+  mark = mark_at(timing.marks, at) else return true
   if_through = mark.arrival + code[at].cost.cycles
   if_taken = mark.arrival + code[at].cost.cycles_if_taken
   match code[at].flow {
-    :next => edge_holds(code, marks, at, at + 1, if_through)
-    :jump(to) => edge_holds(code, marks, at, to, if_taken)
-    :branch(to) =>
-      edge_holds(code, marks, at, at + 1, if_through) and edge_holds(code, marks, at, to, if_taken)
-    :call(callee) => callee < timings.size
-      and timings[callee] is some(called)
-      and edge_holds(code, marks, at, at + 1, if_through + called.bound)
+    :next => edge_holds(firmware, timing, at, at + 1, if_through)
+    :jump(to) => edge_holds(firmware, timing, at, to, if_taken)
+    :branch(to) => edge_holds(firmware, timing, at, at + 1, if_through)
+      and edge_holds(firmware, timing, at, to, if_taken)
+    :call(_) => timing.context.callee(firmware, at) is some(callee)
+      and timing_in(firmware, timings, callee) is some(called)
+      and edge_holds(firmware, timing, at, at + 1, if_through + called.bound)
     :ret => if_through <= timing.bound
   }
 }
 
-spec fn timing_holds(code: [Instruction], timing: Timing, timings: [Timing?]) -> Bool {
+spec fn timing_holds(firmware: Firmware, timing: Timing, timings: [Timing?]) -> Bool {
+  code = runs.code_of(firmware.functions, timing.context.function)
   timing.marks.size == code.size
     and mark_at(timing.marks, 0) is some(start)
     and start.enclosing is none
-    and credit_at(runs.limit_at(code, 0), 0, start.repeat) <= start.arrival
-    and every at in 0..code.size { instruction_holds(code, timing, timings, at) }
+    and credit_at(limit_in(firmware, timing.context, 0), 0, start.repeat) <= start.arrival
+    and every at in 0..code.size { instruction_holds(firmware, timing, timings, at) }
 }
 
-spec fn timing_at(timings: [Timing?], function: Int) -> Timing? {
-  if 0 <= function < timings.size { timings[function] } else { none }
+spec fn timing_in(firmware: Firmware, timings: [Timing?], context: Context) -> Timing? {
+  timing = try (try timings.get(context.position(firmware)))
+  if timing.context == context { timing } else { none }
 }
 
-spec fn function_holds(functions: [Function], timings: [Timing?], function: Int) -> Bool {
-  timing = timing_at(timings, function) else return true
-  timing_holds(runs.code_of(functions, function), timing, timings)
-}
-
-spec fn all_hold(functions: [Function], timings: [Timing?]) -> Bool {
-  every function in 0..timings.size { function_holds(functions, timings, function) }
+spec fn all_hold(firmware: Firmware, timings: [Timing?]) -> Bool {
+  every timed in timings {
+    if timed is some(timing) { timing_holds(firmware, timing, timings) }
+  }
 }
 
 // What stays true of a run's trail.
 
 // Arrivals rise along the trail, it has the head of each loop that it's in, and only loops with
 // limits have repeated.
-spec fn is_orderly(code: [Instruction], marks: [Mark?], trail: Trail) -> Bool {
+spec fn is_orderly(firmware: Firmware, timing: Timing, trail: Trail) -> Bool {
   :visit(before, at, repeats) = trail else return true
-  mark = mark_at(marks, at) else return false
-  is_orderly(code, marks, before)
-    and (before is :empty or arrival_at(marks, runs.position(before)) < mark.arrival)
+  mark = mark_at(timing.marks, at) else return false
+  is_orderly(firmware, timing, before)
+    and (before is :empty or arrival_at(timing.marks, runs.position(before)) < mark.arrival)
     and (if mark.enclosing is some(head) { runs.has_visited(before, head) } else { true })
-    and (repeats == 0 or runs.limit_at(code, at) is not none)
+    and (repeats == 0 or limit_in(firmware, timing.context, at) is not none)
 }
 
-spec fn last_is_within_limit(code: [Instruction], trail: Trail) -> Bool {
+spec fn last_is_within_limit(firmware: Firmware, timing: Timing, trail: Trail) -> Bool {
   not (trail is :visit(_, at, repeats)
-    and runs.limit_at(code, at) is some(limit)
+    and limit_in(firmware, timing.context, at) is some(limit)
     and repeats > limit)
 }
 
-spec fn is_within_limits(code: [Instruction], trail: Trail) -> Bool {
+spec fn is_within_limits(firmware: Firmware, timing: Timing, trail: Trail) -> Bool {
   :visit(before, _, _) = trail else return true
-  last_is_within_limit(code, trail) and is_within_limits(code, before)
+  last_is_within_limit(firmware, timing, trail) and is_within_limits(firmware, timing, before)
 }
 
 spec fn repeat_at(marks: [Mark?], at: Int) -> Int {
@@ -112,74 +111,85 @@ spec fn repeat_at(marks: [Mark?], at: Int) -> Int {
   if mark_at(marks, at) is some(mark) { mark.repeat } else { 0 }
 }
 
-spec fn credit(code: [Instruction], marks: [Mark?], trail: Trail) -> Int {
-  claim if is_within_limits(code, trail) { result >= 0 }
+spec fn credit(firmware: Firmware, timing: Timing, trail: Trail) -> Int {
+  claim if is_within_limits(firmware, timing, trail) { result >= 0 }
 
   :visit(before, at, repeats) = trail else return 0
-  credit(code, marks, before) + credit_at(runs.limit_at(code, at), repeats, repeat_at(marks, at))
+  credit(firmware, timing, before)
+    + credit_at(limit_in(firmware, timing.context, at), repeats, repeat_at(timing.marks, at))
 }
 
-proof fn visited_is_earlier(code: [Instruction], marks: [Mark?], trail: Trail, at: Int) {
-  require is_orderly(code, marks, trail), runs.has_visited(trail, at)
-  claim arrival_at(marks, at) <= arrival_at(marks, runs.position(trail))
-  claim if mark_at(marks, at) is some(mark) and mark.enclosing is some(head) {
+proof fn visited_is_earlier(firmware: Firmware, timing: Timing, trail: Trail, at: Int) {
+  require is_orderly(firmware, timing, trail), runs.has_visited(trail, at)
+  claim arrival_at(timing.marks, at) <= arrival_at(timing.marks, runs.position(trail))
+  claim if mark_at(timing.marks, at) is some(mark) and mark.enclosing is some(head) {
     runs.has_visited(trail, head)
   }
 
-  if trail is :visit(before, last, _) and last != at { visited_is_earlier(code, marks, before, at) }
+  if trail is :visit(before, last, _) and last != at {
+    visited_is_earlier(firmware, timing, before, at)
+  }
 }
 
-proof fn heads_are_visited(code: [Instruction], marks: [Mark?], trail: Trail, at: Int, head: Int) {
-  require is_orderly(code, marks, trail), runs.has_visited(trail, at), is_within(marks, at, head)
-  decreases arrival_at(marks, at)
+proof fn heads_are_visited(firmware: Firmware, timing: Timing, trail: Trail, at: Int, head: Int) {
+  require is_orderly(firmware, timing, trail),
+    runs.has_visited(trail, at),
+    is_within(timing.marks, at, head)
+  decreases arrival_at(timing.marks, at)
   claim runs.has_visited(trail, head)
 
-  visited_is_earlier(code, marks, trail, at)
-  if at != head and mark_at(marks, at) is some(mark) and mark.enclosing is some(outer) {
-    heads_are_visited(code, marks, trail, outer, head)
+  visited_is_earlier(firmware, timing, trail, at)
+  if at != head and mark_at(timing.marks, at) is some(mark) and mark.enclosing is some(outer) {
+    heads_are_visited(firmware, timing, trail, outer, head)
   }
 }
 
 // A repeat uses up the credit for one repeat, and gives up that of the loops inside.
-proof fn repeat_uses_credit(code: [Instruction], marks: [Mark?], trail: Trail, to: Int) {
-  require is_orderly(code, marks, trail), runs.has_visited(trail, to)
-  require runs.limit_at(code, to) is not none
+proof fn repeat_uses_credit(firmware: Firmware, timing: Timing, trail: Trail, to: Int) {
+  require is_orderly(firmware, timing, trail), runs.has_visited(trail, to)
+  require limit_in(firmware, timing.context, to) is not none
 
   spec after = runs.repeated(trail, to)
-  claim is_orderly(code, marks, after) and after is :visit(_, at, _) and at == to
-  claim if is_within_limits(code, trail) and last_is_within_limit(code, after) {
-    is_within_limits(code, after)
-      and credit(code, marks, after) + repeat_at(marks, to) <= credit(code, marks, trail)
+  claim is_orderly(firmware, timing, after) and after is :visit(_, at, _) and at == to
+  claim if is_within_limits(firmware, timing, trail)
+      and last_is_within_limit(firmware, timing, after) {
+    is_within_limits(firmware, timing, after)
+      and credit(firmware, timing, after) + repeat_at(timing.marks, to)
+        <= credit(firmware, timing, trail)
   }
 
-  if trail is :visit(before, last, _) and last != to { repeat_uses_credit(code, marks, before, to) }
+  if trail is :visit(before, last, _) and last != to {
+    repeat_uses_credit(firmware, timing, before, to)
+  }
 }
 
-proof fn edge_is_paid_for(code: [Instruction], marks: [Mark?], trail: Trail, to: Int, spent: Int) {
-  require trail is :visit(_, _, _), is_orderly(code, marks, trail)
-  require spent > arrival_at(marks, runs.position(trail))
-  require edge_holds(code, marks, runs.position(trail), to, spent)
+proof fn edge_is_paid_for(firmware: Firmware, timing: Timing, trail: Trail, to: Int, spent: Int) {
+  require trail is :visit(_, _, _), is_orderly(firmware, timing, trail)
+  require spent > arrival_at(timing.marks, runs.position(trail))
+  require edge_holds(firmware, timing, runs.position(trail), to, spent)
 
   spec after = runs.moved(trail, to)
-  claim is_orderly(code, marks, after) and after is :visit(_, at, _) and at == to
-  claim if is_within_limits(code, trail) and last_is_within_limit(code, after) {
-    is_within_limits(code, after)
-      and spent + credit(code, marks, after) <= arrival_at(marks, to) + credit(code, marks, trail)
+  claim is_orderly(firmware, timing, after) and after is :visit(_, at, _) and at == to
+  claim if is_within_limits(firmware, timing, trail)
+      and last_is_within_limit(firmware, timing, after) {
+    is_within_limits(firmware, timing, after)
+      and spent + credit(firmware, timing, after)
+        <= arrival_at(timing.marks, to) + credit(firmware, timing, trail)
   }
 
   from = runs.position(trail)
   if runs.has_visited(trail, to) {
     // Its arrival is too early for the edge to go on to it, so the check took the edge as a repeat.
-    visited_is_earlier(code, marks, trail, to)
-    repeat_uses_credit(code, marks, trail, to)
+    visited_is_earlier(firmware, timing, trail, to)
+    repeat_uses_credit(firmware, timing, trail, to)
   } else {
     // The check can't have taken the edge as a repeat, since that loop's head would be on the
     // trail.
-    if is_within(marks, from, to) { heads_are_visited(code, marks, trail, from, to) }
+    if is_within(timing.marks, from, to) { heads_are_visited(firmware, timing, trail, from, to) }
 
     // So the trail grows, and it already has the head of the loop around the new instruction.
-    if mark_at(marks, to) is some(target) and target.enclosing is some(head) {
-      heads_are_visited(code, marks, trail, from, head)
+    if mark_at(timing.marks, to) is some(target) and target.enclosing is some(head) {
+      heads_are_visited(firmware, timing, trail, from, head)
     }
   }
 }
@@ -187,44 +197,52 @@ proof fn edge_is_paid_for(code: [Instruction], marks: [Mark?], trail: Trail, to:
 // The induction over runs.
 
 proof fn run_is_covered(
-  functions: [Function],
+  firmware: Firmware,
   timings: [Timing?],
-  function: Int,
+  calls: [Place],
   timing: Timing,
   run: Run,
 ) {
-  require all_hold(functions, timings), identical(timing_at(timings, function), timing)
-  require runs.is_run(functions, function, run)
+  spec function = timing.context.function
 
-  spec code = runs.code_of(functions, function)
+  require all_hold(firmware, timings), timing_holds(firmware, timing, timings)
+  require timing.context.chains == firmware.limits.chains_after(calls)
+  require runs.is_run(firmware.functions, function, run)
+
   spec trail = runs.trail_of(run)
-  claim is_orderly(code, timing.marks, trail)
-  claim not runs.meets_unlimited_loop(functions, function, run)
-  claim if runs.respects_limits(functions, function, run) and trail is :visit(_, at, _) {
-    is_within_limits(code, trail)
-      and runs.cycles_of(run) + credit(code, timing.marks, trail) <= arrival_at(timing.marks, at)
+  claim is_orderly(firmware, timing, trail)
+  claim not runs.meets_unlimited_loop(firmware, calls, function, run)
+  claim if runs.respects_limits(firmware, calls, function, run) and trail is :visit(_, at, _) {
+    is_within_limits(firmware, timing, trail)
+      and runs.cycles_of(run) + credit(firmware, timing, trail) <= arrival_at(timing.marks, at)
   }
 
-  claim if runs.respects_limits(functions, function, run) and run is :ret(_, _) {
+  claim if runs.respects_limits(firmware, calls, function, run) and run is :ret(_, _) {
     runs.cycles_of(run) <= timing.bound
   }
 
   marks = timing.marks
-  prove function_holds(functions, timings, function)
   if run is :step(before, cycles, to) {
-    run_is_covered(functions, timings, function, timing, before)
+    run_is_covered(firmware, timings, calls, timing, before)
     from = runs.position(runs.trail_of(before))
-    edge_is_paid_for(code, marks, runs.trail_of(before), to, arrival_at(marks, from) + cycles)
+    edge_is_paid_for(firmware, timing, runs.trail_of(before), to, arrival_at(marks, from) + cycles)
   }
 
-  if run is :call(before, cycles, callee, inside) {
-    run_is_covered(functions, timings, function, timing, before)
+  if run is :call(before, cycles, _, inside) {
+    run_is_covered(firmware, timings, calls, timing, before)
     from = runs.position(runs.trail_of(before))
-    if timing_at(timings, callee) is some(called) {
-      run_is_covered(functions, timings, callee, called, inside)
+    if timing.context.callee(firmware, from) is some(callee)
+        and timing_in(firmware, timings, callee) is some(called) {
+      run_is_covered(
+        firmware,
+        timings,
+        runs.with_call(firmware, calls, function, before),
+        called,
+        inside,
+      )
       edge_is_paid_for(
-        code,
-        marks,
+        firmware,
+        timing,
         runs.trail_of(before),
         from + 1,
         arrival_at(marks, from) + cycles + called.bound,
@@ -232,27 +250,29 @@ proof fn run_is_covered(
     }
   }
 
-  if run is :ret(before, _) { run_is_covered(functions, timings, function, timing, before) }
+  if run is :ret(before, _) { run_is_covered(firmware, timings, calls, timing, before) }
 }
 
-proof fn bounds_hold(functions: [Function], timings: [Timing?], routine: Int, bound: Int) {
-  require all_hold(functions, timings)
-  require timing_at(timings, routine) is some(timing) and timing.bound == bound
-  claim runs.takes_at_most(functions, routine, bound)
-  claim runs.has_every_limit(functions, routine)
+proof fn bounds_hold(firmware: Firmware, timings: [Timing?], routine: Size, bound: Int) {
+  spec timed = timing_in(firmware, timings, Context { function: routine })
 
-  if timing_at(timings, routine) is some(timing) {
+  require all_hold(firmware, timings), timed?.bound == bound
+
+  claim runs.takes_at_most(firmware, routine, bound)
+  claim runs.has_every_limit(firmware, routine)
+
+  if timed is some(timing) {
     prove every run: Run {
-      if runs.is_run(functions, routine, run) {
-        not runs.meets_unlimited_loop(functions, routine, run)
-          and (if run is :ret(_, _) and runs.respects_limits(functions, routine, run) {
+      if runs.is_run(firmware.functions, routine, run) {
+        not runs.meets_unlimited_loop(firmware, [], routine, run)
+          and (if run is :ret(_, _) and runs.respects_limits(firmware, [], routine, run) {
             runs.cycles_of(run) <= bound
           } else {
             true
           })
       }
     } by {
-      run_is_covered(functions, timings, routine, timing, run)
+      run_is_covered(firmware, timings, [], timing, run)
     }
   }
 }
