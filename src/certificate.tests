@@ -18,6 +18,15 @@ test "the analysis's bound is confirmed, and no longer is with a cycle taken off
   }
 }
 
+test "one call's timing isn't taken for another's" {
+  text = "func f\na: call g\nb: call g\nret\nfunc g\nc: beq r0, r0, c\nret"
+  firmware = limited(text, "f.a > g.c 1\nf.b > g.c 9")
+  timed = analysis.analyze(limited(text, "f.a > g.c 1\nf.b > g.c 1"), 0)
+  var swapped = copy timed.timings
+  swapped[3] = swapped[2]
+  expect not confirms(firmware, swapped, 0, timed.bound)
+}
+
 test "a bound isn't confirmed for a higher limit, or for none" {
   text = "func f\na: call g\nbeq r0, r0, a\nret\nfunc g\nb: beq r0, r0, b\nret"
   timed = analysis.analyze(limited(text, "f.a 0\ng.b 2"), 0)

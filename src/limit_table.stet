@@ -26,6 +26,7 @@ pub type LimitTable {
   links: List<Link> = [],
   longer: Map<Link, Chain> = Map(),
   limits: Map<Link, Limit> = Map(),
+  call_labels: Map<Place, Str> = Map(),
 }
 
 pub fn LimitTable.new() -> LimitTable { LimitTable {} }
@@ -64,6 +65,27 @@ fn LimitTable.extend(edit self, chain: Chain, call: Place) -> Chain {
   @links.push(link)
   @longer[link] = @links.size
   @links.size
+}
+
+// A call with several labels goes by the first that it's given here.
+pub fn LimitTable.name_call(edit self, call: Place, label: Str) {
+  from self, label
+
+  _ = @call_labels.get_or_insert(call, label)
+}
+
+// Returns the function that makes each of a chain's calls, and the label that the call goes by.
+pub fn LimitTable.named_calls(self, chain: Chain) -> List<(Size, Str)> {
+  var calls = List<(Size, Str)>(), rest = chain
+  while rest != no_calls {
+    link = @links[rest - 1]
+    label = @call_labels.get(link.place) else panic("every call in a chain is named")
+    calls.push((link.place.function, label))
+    rest = link.chain
+  }
+
+  calls.reverse()
+  calls
 }
 
 // The chains that some calls end with, longest first.

@@ -1,5 +1,6 @@
 // The limits of loops. A line is `check_towers.next_tower 7`, which says that the loop at that
-// label repeats at most 7 times, each time that it's entered.
+// label repeats at most 7 times, each time that it's entered. It may begin with a chain of calls,
+// as in `tick.log > send.body > copy.word 7`, and is then only for those calls.
 import ./firmware { Firmware }
 import ./limit_table { Limit, LimitTable, Place }
 import ./meaning
@@ -19,17 +20,58 @@ pub fn apply(text: Str, edit firmware: Firmware) {
     invariant meaning.has_limits(firmware, done)
 
     spec done += [(line, entry)]
-    [name, repeats] = entry.words().list() else fail Mistake { line, message: malformed }
-    (place, label) = locate(firmware, line, name)
-    if firmware.limits.get([], place) is not none {
-      fail Mistake { line, message: "the instruction at {name} already has a limit" }
+    words = entry.words().list()
+    check_form(line, words)
+    var calls = List<Place>()
+    var (place, label) = locate(firmware, line, words[0])
+    for step in 1..words.size / 2 {
+      (next, next_label) = locate(firmware, line, words[2 * step])
+      check_call(firmware, line, words[2 * step - 2], place, next.function)
+      firmware.limits.name_call(place, label)
+      calls.push(place)
+      (place, label) = (next, next_label)
     }
 
-    firmware.limits.put([], place, Limit { repeats: source.parse_count(line, repeats), label })
+    if firmware.limits.get(calls, place) is not none {
+      scope = if calls.is_empty() { "" } else { " for these calls" }
+      fail Mistake {
+        line,
+        message: "the instruction at {words[words.size - 2]} already has a limit{scope}",
+      }
+    }
+
+    repeats = source.parse_count(line, words[words.size - 1])
+    firmware.limits.put(calls, place, Limit { repeats, label })
   }
 }
 
 const malformed = "expected 'FUNCTION.LABEL REPEATS'"
+
+// The words have to be names with a `>` between each two, and then one more.
+fn check_form(line: Size, words: [Str]) {
+  var is_well_formed = words.size >= 2 and words.size % 2 == 0
+  for at, word in words {
+    if (word == ">") != (at % 2 == 1 and at < words.size - 1) { is_well_formed = false }
+  }
+
+  if is_well_formed { return }
+  if not words.any(word => word.has('>')) { fail Mistake { line, message: malformed } }
+  fail Mistake {
+    line,
+    message: "expected 'FUNCTION.LABEL > FUNCTION.LABEL REPEATS', with a name and a space on each side of '>'",
+  }
+}
+
+fn check_call(firmware: Firmware, line: Size, name: Str, place: Place, callee: Size) {
+  instruction = firmware.functions[place.function].code[place.at]
+  :call(called) = instruction.flow else fail Mistake { line, message: "{name} isn't on a call" }
+  if called != callee {
+    fail Mistake {
+      line,
+      message: "{name} calls {instruction.destination}, and not {firmware.functions[callee].name}",
+    }
+  }
+}
 
 // Returns the instruction that a name such as `f.again` is on, and the name's label.
 fn locate(firmware: Firmware, line: Size, name: Str) -> (Place, Str) {

@@ -234,6 +234,9 @@ const bad_lines: List<(Str, Str)> = [
   ("limits", "a 1"),
   ("limits", "f.a"),
   ("limits", "f.a 1 2"),
+  ("limits", "> f.a 1"),
+  ("limits", "f.a > 1"),
+  ("limits", "nobody.a > f.a 1"),
 ]
 
 // Puts a bad line among good ones, where the routine may not even reach it.

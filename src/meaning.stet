@@ -167,13 +167,28 @@ pub spec fn place_of(name: [u8], functions: [Function], by_name: Map<Str, Size>)
   Place { function, at: try position_in((try functions.get(function)).labels, try label) }
 }
 
-// The calls and the instruction that an entry such as `f.again 7` is about.
+// The calls that words such as `f.first > g.second >` name.
+pub spec fn calls_in(
+  words: [List<u8>],
+  functions: [Function],
+  by_name: Map<Str, Size>,
+) -> [Place]? {
+  if words.is_empty() { return [] }
+  if words.size < 2 or words[words.size - 1] != ">" { return none }
+  earlier = try calls_in(words[..words.size - 2], functions, by_name)
+  earlier + [try place_of(words[words.size - 2], functions, by_name)]
+}
+
+// The calls and the instruction that an entry such as `f.first > g.again 7` is about.
 pub spec fn limited_by(
   entry: [u8],
   functions: [Function],
   by_name: Map<Str, Size>,
 ) -> ([Place], Place)? {
-  ([], try place_of(try entry.word_list().first(), functions, by_name))
+  words = entry.word_list()
+  if words.size < 2 { return none }
+  calls = try calls_in(words[..words.size - 2], functions, by_name)
+  (calls, try place_of(words[words.size - 2], functions, by_name))
 }
 
 pub spec fn position_in(positions: Map<Str, Size>, name: [u8]) -> Size? {
@@ -195,7 +210,7 @@ pub spec fn entries_at(
 pub spec fn gives_limit(found: [(Int, [u8])], limit: Limit?) -> Bool {
   given = limit else return found.is_empty()
   found.size == 1
-    and found[0].1.word_list() is [name, number]
+    and found[0].1.word_list() is [.., name, number]
     and name.cut('.').1 is some(label)
     and label == given.label
     and number.parse_digits(10) == given.repeats

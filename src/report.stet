@@ -94,8 +94,16 @@ fn part_name(firmware: Firmware, part: Part) -> Text {
   loop_name(firmware, part.context, head)
 }
 
+// A call goes by the longest of its chains, and then its function.
 fn call_name(firmware: Firmware, context: Context) -> Text {
-  firmware.functions[context.function].name
+  var name = ""
+  if context.chains.first() is some(chain) {
+    for (caller, label) in firmware.limits.named_calls(chain) {
+      name.add("{firmware.functions[caller].name}.{label} > ")
+    }
+  }
+
+  name + firmware.functions[context.function].name
 }
 
 fn loop_name(firmware: Firmware, context: Context, head: Size) -> Text {
