@@ -3,6 +3,7 @@
 import ./context { Context }
 import ./control_flow { Graph }
 import ./firmware { Firmware, Instruction }
+import ./limit_table { LimitTable, Place }
 import ./loops { Loop, Nest, SecondEntrance }
 import ./source { Count }
 import ./timing { Timing, TooLong }
@@ -21,8 +22,12 @@ pub data Obstacle {
   function: Size,
   at: Size,
   cause: Cause,
-  label: Text = "",           // If it's about a loop, that loop's.
-  limit_label: Text? = none,  // If it's about a limit that's on the wrong label, that label.
+  // If it's about a loop, that loop's.
+  label: Text = "",
+  // If it's about a limit that's on the wrong label, that label.
+  limit_label: Text? = none,
+  // If the loop has limits only for other calls, the line of the call that has none.
+  call_line: Size? = none,
 }
 
 pub data Analysis {
@@ -37,30 +42,52 @@ pub data NoBound { obstacles: List<Obstacle> }
 
 // It reports every loop that lacks a limit, and not just the first, in the order of the source.
 pub fn analyze(firmware: Firmware, routine: Size) -> Analysis {
-  var obstacles = List<Obstacle>(), timings = List<Timing?>.filled(context.count(firmware), none)
-  reached = callees_first(firmware, routine, edit obstacles)
+  var timings = List<Timing?>.filled(context.count(firmware), none)
+  var recursions = List<Obstacle>()
+  reached = callees_first(firmware, routine, edit recursions)
+
+  // Chains can change which call a search finds to close a cycle, so recursion is found without
+  // them.
+  if not recursions.is_empty() and firmware.limits.chain_count() > 0 {
+    recursions.clear()
+    _ = callees_first(Firmware { ..firmware, limits: LimitTable() }, routine, edit recursions)
+  }
+
+  var obstacles = Set.of(recursions)
+
+  // By each context's position, the loops in it that have limits only for other calls.
+  var uncovered = Map<Size, List<Obstacle>>()
   for Reached { context, graph, .. } in reached {
+    position = context.position(firmware)
     function = context.function
     code = firmware.functions[function].code
     nest = Nest.of(graph) catch SecondEntrance { head } {
       label = loop_label(code, graph, head)
-      obstacles.push(Obstacle { function, at: head, cause: :second_entrance, label })
+      obstacles.add(Obstacle { function, at: head, cause: :second_entrance, label })
       continue
     }
 
-    obstacles.append(obstacles_in_loops(firmware, context, graph, nest))
-    if not obstacles.is_empty() { continue }
-    timings[context.position(firmware)] = Timing.of(
-      firmware, context, graph, nest, timings,
-    ) catch TooLong { at } {
-      obstacles.push(Obstacle { function, at, cause: :too_long })
+    for obstacle in obstacles_in_loops(firmware, context, graph, nest) {
+      if function != routine and is_limited_for_others(firmware, obstacle) {
+        uncovered.get_or_insert(position, []).push(obstacle)
+      } else {
+        obstacles.add(obstacle)
+      }
+    }
+
+    if not obstacles.is_empty() or not uncovered.is_empty() { continue }
+    timings[position] = Timing.of(firmware, context, graph, nest, timings) catch TooLong { at } {
+      obstacles.add(Obstacle { function, at, cause: :too_long })
       continue
     }
   }
 
-  if not obstacles.is_empty() {
-    obstacles.sort_by(obstacle => (obstacle.function, obstacle.at))
-    fail NoBound { obstacles }
+  if not obstacles.is_empty() or not uncovered.is_empty() {
+    add_for_each_call(firmware, reached, uncovered, edit obstacles)
+    fail NoBound {
+      obstacles: obstacles.keys()
+        .sorted_by(each => (each.function, each.at, each.call_line else 0)),
+    }
   }
 
   bound = timings[routine]?.bound else panic("the routine is timed last")
@@ -68,6 +95,29 @@ pub fn analyze(firmware: Firmware, routine: Size) -> Analysis {
     bound,
     timings,
     callers_first: reached.map(each => each.context.position(firmware)).reversed(),
+  }
+}
+
+fn is_limited_for_others(firmware: Firmware, obstacle: Obstacle) -> Bool {
+  obstacle.cause is :no_limit
+    and obstacle.limit_label is none
+    and firmware.limits.has_chain_to(Place { function: obstacle.function, at: obstacle.at })
+}
+
+// Adds each context's uncovered loops, once for each call that leads straight to that context.
+fn add_for_each_call(
+  firmware: Firmware,
+  reached: [Reached],
+  uncovered: Map<Size, List<Obstacle>>,
+  edit obstacles: Set<Obstacle>,
+) {
+  for Reached { context, graph, .. } in reached {
+    for at in graph.order {
+      callee = context.callee(firmware, at) else continue
+      loops_inside = uncovered.get(callee.position(firmware)) else continue
+      call_line = firmware.functions[context.function].code[at].line
+      for obstacle in loops_inside { obstacles.add(Obstacle { ..obstacle, call_line }) }
+    }
   }
 }
 
@@ -79,7 +129,7 @@ type Progress = unseen | open | done
 fn callees_first(
   firmware: Firmware,
   routine: Size,
-  edit obstacles: List<Obstacle>,
+  edit recursions: List<Obstacle>,
 ) -> List<Reached> {
   var progress = List.filled(context.count(firmware), Progress.unseen), finished = List<Reached>()
   var stack: List<Reached> = [Reached.of(firmware, Context { function: routine })]
@@ -99,7 +149,8 @@ fn callees_first(
         progress[position] = :open
         stack.push(Reached.of(firmware, callee))
       }
-      :open => obstacles.push(Obstacle { function: caller.context.function, at, cause: :recursion })
+      :open =>
+        recursions.push(Obstacle { function: caller.context.function, at, cause: :recursion })
       :done => {}
     }
   }

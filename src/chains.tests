@@ -307,3 +307,85 @@ test "a shorter chain still applies inside a call that a longer one names" {
   expect shown.contains("2 repeats of tick.a > g.b > h.x")
   expect shown.contains("3 repeats of tick.a > g.b > h.y")
 }
+
+// What a report gives as its reasons for having no bound.
+fn reasons(text: Str, limit_lines: Str, routine: Str = "tick") -> List<Text> {
+  lines = report_of(text, limit_lines, routine).lines()
+  expect lines[0] == "FAIL: {routine} has no bound"
+  lines[1..].map(line => "{line.trim()}")
+}
+
+test "each call that's left without a limit is listed" {
+  expect report_of(three_copies, "tick.status > copy.word 1") == """
+    FAIL: tick has no bound
+      line 10: the loop copy.word has no limit for the call on line 5
+      line 10: the loop copy.word has no limit for the call on line 7
+
+    """
+}
+
+test "it's the direct call that's listed, and only once" {
+  expect reasons(three_sends, "tick.log > send.body > copy.word 1") == [
+    "line 11: the loop copy.word has no limit for the call on line 7",
+    "line 11: the loop copy.word has no limit for the call on line 8",
+  ]
+}
+
+test "a loop needs no plain limit if every call is covered" {
+  expect report_of(three_sends, "send.header > copy.word 1\nsend.body > copy.word 2")
+    .starts_with("PASS")
+}
+
+test "the routine's own loop, and one with no limit anywhere, just have no limit" {
+  expect reasons(three_copies, "tick.status > copy.word 1", "copy")
+    == ["line 10: the loop copy.word has no limit"]
+  text = "func tick\na: call g\nb: call g\nret\nfunc g\nx: beq r0, r0, x\ny: beq r0, r0, y\nret"
+  expect reasons(text, "tick.a > g.y 1") == [
+    "line 6: the loop g.x has no limit",
+    "line 7: the loop g.y has no limit for the call on line 3",
+  ]
+}
+
+test "a limit on the wrong label is refused wherever it wins, and is listed once" {
+  text = "func tick\na: call g\nb: call g\nc: call g\nret\n"
+    + "func g\nx: other: nop\ninside: beq r0, r0, x\nret\nfunc idle\nd: call g\nret"
+  wrong = "line 7: the loop g.x has no limit; the one for g.other doesn't apply to it"
+  expect reasons(text, "g.x 1\ntick.a > g.other 1\ntick.b > g.other 2") == [wrong]
+  expect reasons(text, "tick.a > g.x 1\ntick.c > g.other 1")
+    == [wrong, "line 7: the loop g.x has no limit for the call on line 3"]
+  expect reasons(text, "g.x 1\ntick.a > g.inside 1\ntick.b > g.inside 2") == [
+    "line 8: no loop starts at g.inside, so its limit can't apply; "
+      + "the one for g.x has to count every way back",
+  ]
+
+  for harmless in [
+    "g.x 1\nidle.d > g.other 1\nidle.d > g.inside 1",
+    "g.other 1\ntick.a > g.x 1\ntick.b > g.x 1\ntick.c > g.x 1",
+  ] {
+    expect report_of(text, harmless).starts_with("PASS")
+  }
+}
+
+test "each other reason is listed once, with plain names" {
+  (body, reason) = each(
+    ("x: jmp x", "line 6: the loop g.x has no way out"),
+    ("x: call g\nret", "line 6: g calls g recursively"),
+    ("x: beq r0, r0, x\nret", "line 6: a path through g takes 2^63 cycles or more"),
+    (
+      "beq r0, r0, x\ny: nop\nx: beq r0, r0, y\nret",
+      "line 8: the loop g.x can also be entered in its middle, so no limit applies",
+    ),
+    (
+      "y: x: beq r0, r0, x\nbeq r0, r0, y\nret",
+      "line 6: two loops start at g.x; put a nop between their labels, and limit each",
+    ),
+  )
+  limit_lines = "tick.a > g.x {Int.max_value()}\ntick.b > g.x {Int.max_value()}"
+  expect reasons("func tick\na: call g\nb: call g\nret\nfunc g\n{body}", limit_lines) == [reason]
+}
+
+test "chains don't change which call is blamed for recursion" {
+  text = "func tick\ncall g\na: call h\nret\nfunc g\nb: call h\nx: ret\nfunc h\nc: call g\nret"
+  limit_lines = each("", "tick.a > h.c > g.x 1", "h.c > g.x 1", "g.b > h.c > g.b > h.c > g.x 1")
+  expect reasons(text, limit_lines) == ["line 9: h calls g recursively"]
+}

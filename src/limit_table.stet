@@ -26,6 +26,7 @@ pub type LimitTable {
   links: List<Link> = [],
   longer: Map<Link, Chain> = Map(),
   limits: Map<Link, Limit> = Map(),
+  limited_for_calls: Set<Place> = Set(),
   call_labels: Map<Place, Str> = Map(),
 }
 
@@ -57,7 +58,11 @@ pub fn LimitTable.put(edit self, calls: [Place], place: Place, limit: Limit) {
   var chain = no_calls
   for call in calls { chain = @extend(chain, call) }
   @limits[Link { chain, place }] = limit
+  if not calls.is_empty() { @limited_for_calls.add(place) }
 }
+
+// Whether any limit for this instruction begins with a chain.
+pub fn LimitTable.has_chain_to(self, place: Place) -> Bool { @limited_for_calls.has(place) }
 
 fn LimitTable.extend(edit self, chain: Chain, call: Place) -> Chain {
   link = Link { chain, place: call }

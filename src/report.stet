@@ -118,6 +118,8 @@ fn explain(firmware: Firmware, obstacle: Obstacle) -> Text {
   reason = match obstacle.cause {
     :no_limit if obstacle.limit_label is some(label) =>
       "the loop {name} has no limit; the one for {function.name}.{label} doesn't apply to it"
+    :no_limit if obstacle.call_line is some(line) =>
+      "the loop {name} has no limit for the call on line {line}"
     :no_limit => "the loop {name} has no limit"
     :stray_limit => {
       label = obstacle.limit_label else panic("a stray limit has a label")
