@@ -5,8 +5,9 @@ import ./samples
 
 test "the analysis's bound is confirmed, and no longer is with a cycle taken off" {
   set_time_limit(120s)
-  for seed in 0..10_000 {
-    sample = samples.draw(u64(seed))
+  (has_chains, count) = each((false, 10_000), (true, 3000))
+  for seed in 0..count {
+    sample = samples.draw(u64(seed), has_chains)
     firmware = loaded(sample)
     timed = analysis.analyze(firmware, sample.routine) catch NoBound { .. } { continue }
     expect confirms(firmware, timed.timings, sample.routine, timed.bound)

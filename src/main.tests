@@ -150,8 +150,7 @@ fn run_sample(sample: Sample, deadline: Int) -> CommandResult {
   run_command("asm {routine} --costs costs --limits limits --deadline {deadline}")
 }
 
-fn check_command(seed: u64) {
-  sample = samples.draw(seed)
+fn check_command(sample: Sample) {
   if not model.has_bound(sample, sample.routine) {
     refused = run_sample(sample, Int.max_value())
     expect refused.exit_code == 1 and refused.stdout.starts_with("FAIL") and refused.stderr == ""
@@ -168,7 +167,12 @@ fn check_command(seed: u64) {
 
 test "random firmware passes at the model's bound, and fails a cycle below it" with scenarios {
   set_time_limit(120s)
-  scenarios.run(main, autostart: false, () => for seed in 0..200 { check_command(u64(seed)) })
+  has_chains = each(false, true)
+  scenarios.run(
+    main,
+    autostart: false,
+    () => for seed in 0..200 { check_command(samples.draw(u64(seed), has_chains)) },
+  )
 }
 
 // Takes away one limit at a time, from firmware that passes.

@@ -1,5 +1,44 @@
 // A slow and obvious analyzer that tries every path. It calls nothing in the real program.
-import ./samples { Sample, Step }
+import ./samples { Name, Sample, Step }
+
+// The function and the position of each call that led here from the routine, outermost first.
+pub type Calls = List<(Int, Int)>
+
+pub fn places(names: [Name]) -> Calls { names.map(name => (name.function, name.at)) }
+
+fn ends_with(calls: Calls, chain: [Name]) -> Bool { calls.last_items(chain.size) == places(chain) }
+
+// A function's steps, each with the limit that wins after these calls.
+pub fn steps_after(sample: Sample, calls: Calls, function: Int) -> List<Step> {
+  var steps = copy sample.functions[function].steps
+  for limit in sample.chained.sorted_by(limit => limit.calls.size) {
+    if limit.target.function != function or not ends_with(calls, limit.calls) { continue }
+    edit step = steps[limit.target.at]
+    (step.limit, step.limit_label) = (limit.repeats, limit.target.label)
+  }
+
+  steps
+}
+
+// The longest chain that leads here and that some limit's chain begins with, and then the function.
+pub fn call_name(sample: Sample, calls: Calls, function: Int) -> Text {
+  var chain = List<Name>()
+  for limit in sample.chained {
+    for size in chain.size + 1..=limit.calls.size {
+      if ends_with(calls, limit.calls[..size]) { chain = limit.calls[..size] }
+    }
+  }
+
+  all_calls = sample.chained.flat_map(limit => limit.calls)
+  var name = ""
+  for call in chain {
+    first = all_calls.first_where(other => (other.function, other.at) == (call.function, call.at))
+      else panic("the call is in a chain")
+    name += "{sample.functions[call.function].name}.{first.label} > "
+  }
+
+  name + sample.functions[function].name
+}
 
 // Each place that an instruction can go, and its own cycles if it does.
 pub fn moves(steps: [Step], at: Int) -> List<(Int, Int)> {
@@ -25,12 +64,12 @@ pub fn extended(steps: [Step], trail: Trail, to: Int) -> Trail? {
 }
 
 // The cycles of the costliest path through a function, which has to be one that `has_bound`.
-pub fn longest(sample: Sample, function: Int) -> Int {
+pub fn longest(sample: Sample, function: Int, calls: Calls = []) -> Int {
   var known = Map<Trail, Int?>()
-  steps = sample.functions[function].steps
+  steps = steps_after(sample, calls, function)
   inside_calls = List.filled_by(steps.size, at => {
     if steps[at].op is :call(callee) and reachable(steps, 0).has(at) {
-      longest(sample, callee)
+      longest(sample, callee, calls + [(function, at)])
     } else {
       0
     }
@@ -59,17 +98,21 @@ fn longest_rest(
   totals.max()
 }
 
-pub fn has_bound(sample: Sample, function: Int, callers: List<Int> = []) -> Bool {
-  if callers.has(function) { return false }
-  steps = sample.functions[function].steps
+pub fn has_bound(sample: Sample, function: Int, calls: Calls = []) -> Bool {
+  if calls.any(call => call.0 == function) { return false }
+  steps = steps_after(sample, calls, function)
   for at in reachable(steps, 0) {
-    if not reachable(steps, at).any(end => steps[end].op is :ret) { return false }
-    if steps[at].op is :call(callee) and not has_bound(sample, callee, callers + [function]) {
+    if steps[at].op is :call(callee) and not has_bound(sample, callee, calls + [(function, at)]) {
       return false
     }
   }
 
-  cycles_are_limited(steps, [0])
+  has_good_loops(steps)
+}
+
+pub fn has_good_loops(steps: [Step]) -> Bool {
+  reachable(steps, 0).all(at => reachable(steps, at).any(end => steps[end].op is :ret))
+    and cycles_are_limited(steps, [0])
     and not has_shared_head(steps)
     and loop_labels(steps).all((head, label) => steps[head].limit_label == label)
     and not within_loops(steps).any(at => steps[at].limit is not none)
@@ -115,6 +158,20 @@ pub fn loop_heads(sample: Sample, function: Int) -> Set<(Int, Int)> {
   }
 
   heads
+}
+
+// Each way that calls can lead to a function, from one that isn't recursive.
+pub fn ways_to(sample: Sample, target: Int, function: Int, calls: Calls = []) -> List<Calls> {
+  if function == target { return [calls] }
+  steps = sample.functions[function].steps
+  var ways = List<Calls>()
+  for at in reachable(steps, 0) {
+    if steps[at].op is :call(callee) {
+      ways += ways_to(sample, target, callee, calls + [(function, at)])
+    }
+  }
+
+  ways
 }
 
 // Paths come back to an instruction that has several labels, and not all by the same one.

@@ -1,17 +1,28 @@
 // Follows the route that a report prints, as a person would with the firmware beside them. It knows
 // only the report's text and the sample, and moves one instruction at a time by the model's rules.
-import ./model { Trail }
+import ./model { Calls, Trail }
 import ./samples { Sample, Step }
 
 pub fn number(word: Str) -> Int {
   word.replace(",", "").to_int() else panic("'{word}' isn't a number")
 }
 
+// A name with a chain counts as one word.
+pub fn words_in(line: Str) -> List<Text> {
+  line.replace(" > ", ">").words().map(word => word.replace(">", " > "))
+}
+
 // `legs` are its printed lines. `runs` and `own_cycles` are what the replay has counted.
 data Part { cycles: Int, legs: List<Text>, runs: Int = 0, own_cycles: Int = 0 }
 
 // Where a replay is in one call. A `ret` empties the trail.
-data Frame { function: Int, trail: Trail = [(0, 0)], waiting_for: Int? = none }
+data Frame {
+  function: Int,
+  calls: Calls,
+  steps: List<Step>,
+  trail: Trail = [(0, 0)],
+  waiting_for: Int? = none,  // The position of the call that it has just made.
+}
 
 type Replay { sample: read Sample, parts: Map<Text, Part> }
 
@@ -19,10 +30,10 @@ type Replay { sample: read Sample, parts: Map<Text, Part> }
 pub fn check(sample: Sample, report: Str, bound: Int) {
   [_, route, breakdown] = report.split_text("\n\n") else panic("a report has three sections")
   var replay = Replay { sample, parts: parts_in(route) }
-  expect replay.call(sample.routine) == bound
+  expect replay.call(sample.routine, []) == bound
 
-  rows = breakdown.lines()[2..].map(line => line.words().list())
-  expect rows[..rows.size - 1].map(row => ("{row[0]}", number(row[1]), number(row[3])))
+  rows = breakdown.lines()[2..].map(line => words_in(line))
+  expect rows[..rows.size - 1].map(row => (row[0], number(row[1]), number(row[3])))
     == replay.parts.map((name, part) => (name, part.runs, part.own_cycles))
   expect replay.parts.all((_, part) => part.runs > 0)
 }
@@ -31,9 +42,9 @@ fn parts_in(route: Str) -> Map<Text, Part> {
   var parts = Map<Text, Part>()
   for section in route.split_text("\n  One ")[1..] {
     lines = section.lines()
-    [unit, "of", title, cycles, _] = lines[0].words().list() else panic("'{lines[0]}' is no title")
+    [unit, "of", title, cycles, _] = words_in(lines[0]) else panic("'{lines[0]}' is no title")
     name = title.trim_suffix(":")
-    expect unit == if name.has('.') { "repeat" } else { "call" }
+    expect unit == if name.split_text(" > ").last()?.has('.') == true { "repeat" } else { "call" }
     part = Part { cycles: number(cycles), legs: lines[1..].map(line => "{line}") }
     expect parts.put(name, part) is none
   }
@@ -41,9 +52,9 @@ fn parts_in(route: Str) -> Map<Text, Part> {
   parts
 }
 
-fn Replay.call(edit self, function: Int) -> Int {
-  var frame = Frame { function }
-  cycles = @follow(copy @sample.functions[function].name, edit frame)
+fn Replay.call(edit self, function: Int, calls: Calls) -> Int {
+  var frame = Frame { function, calls, steps: model.steps_after(@sample, calls, function) }
+  cycles = @follow(model.call_name(@sample, calls, function), edit frame)
   expect frame.trail.is_empty()
   cycles
 }
@@ -54,14 +65,15 @@ fn Replay.follow(edit self, name: Str, edit frame: Frame) -> Int {
   @parts[name].runs += 1
   var total = 0
   for leg in part.legs {
-    words = leg.words().map(word => word.trim_suffix(","))
+    printed = words_in(leg)
+    words = printed.map(word => word.trim_suffix(","))
     expect (frame.waiting_for is not none) == (words[1] == "inside")
     cycles = match words[1..] {
       ["inside", callee] => @enter(callee, edit frame)
       [count, "repeat" | "repeats", "of", inner, "at", each, "each"] =>
         @repeat(inner, number(count), number(each), edit frame)
       ["line" | "lines", lines, ..] => {
-        own = walk(@sample.functions[frame.function].steps, lines, words[3..], edit frame)
+        own = walk(copy frame.steps, lines, words[3..], edit frame)
         @parts[name].own_cycles += own
         own
       }
@@ -77,15 +89,17 @@ fn Replay.follow(edit self, name: Str, edit frame: Frame) -> Int {
 }
 
 fn Replay.enter(edit self, name: Str, edit frame: Frame) -> Int {
-  callee = frame.waiting_for.take() else panic("nothing has called {name}")
-  expect @sample.functions[callee].name == name
-  @call(callee)
+  at = frame.waiting_for.take() else panic("nothing has called {name}")
+  :call(callee) = frame.steps[at].op else panic("only a call is waited for")
+  calls = frame.calls + [(frame.function, at)]
+  expect model.call_name(@sample, calls, callee) == name
+  @call(callee, calls)
 }
 
 fn Replay.repeat(edit self, name: Str, count: Int, cycles_each: Int, edit frame: Frame) -> Int {
   head = position(frame)
-  function = @sample.functions[frame.function]
-  expect name == "{function.name}.{function.steps[head].limit_label}"
+  call_name = model.call_name(@sample, frame.calls, frame.function)
+  expect name == "{call_name}.{frame.steps[head].limit_label}"
   for _ in 0..count {
     expect @follow(name, edit frame) == cycles_each
     expect position(frame) == head
@@ -126,7 +140,7 @@ fn execute(steps: [Step], ending: [Str], edit frame: Frame) -> Int {
     else => panic("line {step.line} can't be left by '{ending.join(" ")}'")
   }
 
-  if step.op is :call(callee) { frame.waiting_for = callee }
+  if step.op is :call(_) { frame.waiting_for = at }
   frame.trail = model.extended(steps, frame.trail, to) else panic("the route breaks a limit")
   cycles
 }

@@ -1,11 +1,10 @@
 import ./helpers { loaded }
 import ./model
-import ./printed_route { number }
+import ./printed_route { number, words_in }
 import ./samples { Sample }
 
 // Reads the numbers back from the text, as a person who checks the report would.
-fn check_printed_sums(seed: u64, deadline: Count) {
-  sample = samples.draw(seed)
+fn check_printed_sums(sample: Sample, deadline: Count) {
   firmware = loaded(sample)
   text =
     render(firmware, sample.routine, deadline, verdict.judge(firmware, sample.routine, deadline))
@@ -21,25 +20,25 @@ fn check_printed_sums(seed: u64, deadline: Count) {
     == [bound, deadline, deadline - bound]
 
   for position, part in middle.split_text("\n  One ")[1..] {
-    lines = part.lines().map(line => line.words().list())
+    lines = part.lines().map(line => words_in(line))
     total = number(lines[0][3])
     expect lines[1..].sum(words => number(words[0])) == total
     if position == 0 { expect total == bound }
   }
 
-  rows = bottom.lines()[2..].map(line => line.words().list()[1..].map(word => number(word)))
+  rows = bottom.lines()[2..].map(line => words_in(line)[1..].map(word => number(word)))
   parts = rows[..rows.size - 1]
   expect parts.all(row => row[0] * row[1] == row[2])
   expect parts.sum(row => row[2]) == bound and rows[rows.size - 1] == [bound]
 }
 
 test "the printed numbers add up" (seed: u64, deadline: Count) {
-  check_printed_sums(seed, deadline)
+  check_printed_sums(samples.draw(seed, has_chains: each(false, true)), deadline)
 }
 
 test "the same on fixed samples" {
   set_time_limit(120s)
-  for seed in 0..3000 { check_printed_sums(u64(seed), 100) }
+  for seed in 0..3000 { check_printed_sums(samples.draw(u64(seed)), 100) }
 }
 
 fn printed(sample: Sample) -> Text {
@@ -60,6 +59,75 @@ test "the printed route is a real path within the limits, and costs the bound" (
 test "the printed route, on fixed samples" {
   set_time_limit(120s)
   for seed in 0..5000 { check_printed_route(u64(seed)) }
+}
+
+// Returns the report, if there's a bound.
+fn check_chains(seed: u64) -> Text? {
+  sample = samples.draw(seed, has_chains: true)
+  text = printed(sample)
+  if not model.has_bound(sample, sample.routine) {
+    expect text.starts_with("FAIL: {sample.functions[sample.routine].name} has no bound\n  line ")
+    expect Set.of(text.lines()).size == text.lines().size and not text.has('>')
+    return none
+  }
+
+  printed_route.check(sample, text, model.longest(sample, sample.routine))
+  text
+}
+
+test "with chains, the bound, the route and the names are the model's" (seed: u64) {
+  _ = check_chains(seed)
+}
+
+test "the same on fixed samples, of which many have chains on their routes" {
+  set_time_limit(120s)
+  reports = List.filled_by(4000, seed => check_chains(u64(seed)))
+  for (calls, fewest) in [(1, 800), (2, 150), (3, 10)] {
+    expect reports.count(
+      each => each is some(text) and text.lines().any(line => line.count(" > ") == calls)
+    ) > fewest
+  }
+
+  expect reports.count(each => each is none) > 400
+}
+
+// The lines for a loop that has no plain limit, in a sample that has no other fault.
+fn expected_reasons(sample: Sample, function: Int, at: Int, label: Str) -> List<Text> {
+  uncovered = model.ways_to(sample, function, sample.routine)
+    .filter(calls => model.steps_after(sample, calls, function)[at].limit is none)
+  if uncovered.is_empty() { return [] }
+  listing = sample.functions[function]
+  reason = "  line {listing.steps[at].line}: the loop {listing.name}.{label} has no limit"
+  has_other_limits =
+    sample.chained.any(limit => (limit.target.function, limit.target.at) == (function, at))
+  if function == sample.routine or not has_other_limits { return [reason] }
+  lines = uncovered.filter_map(
+    calls => calls.last().map(((caller, call)) => sample.functions[caller].steps[call].line)
+  )
+  Set.of(lines).keys().sorted().map(line => "{reason} for the call on line {line}")
+}
+
+test "without a loop's plain limit, just the calls that needed it are listed" {
+  set_time_limit(120s)
+  var covered = 0, with_several_calls = 0
+  for seed in 0..2000 {
+    sample = samples.draw(u64(seed), has_chains: true)
+    if not model.has_bound(sample, sample.routine) { continue }
+    for (function, at) in model.loop_heads(sample, sample.routine) {
+      without = sample.without_limit(function, at)
+      label = model.loop_labels(sample.functions[function].steps)[at]
+      reasons = expected_reasons(without, function, at, label)
+      if reasons.is_empty() {
+        printed_route.check(without, printed(without), model.longest(sample, sample.routine))
+        covered += 1
+      } else {
+        expect printed(without).lines()[1..].map(line => "{line}") == reasons
+        if reasons.size > 1 { with_several_calls += 1 }
+      }
+    }
+  }
+
+  expect covered > 100 and with_several_calls > 100
 }
 
 // Slows each sample until its bound is just over 2^63, and then until it's just under.

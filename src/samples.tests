@@ -22,9 +22,16 @@ pub data Step {
 
 pub data Listing { name: Text, steps: List<Step> }
 
+// A label as a limit names it.
+pub data Name { function: Int, at: Int, label: Text }
+
+// A limit that begins with one call or more. A Step has only its plain limit.
+pub data ChainedLimit { calls: List<Name>, target: Name, repeats: Int }
+
 pub data Sample {
   functions: List<Listing>,
   routine: Int,
+  chained: List<ChainedLimit>,  // In the table's order.
   prices: Map<Text, Price>,
   costs_text: Text,
   firmware_text: Text,
@@ -64,38 +71,62 @@ const names: List<Text> = [
 ]
 
 // Faults are kept rare, so that many samples have a bound.
-pub fn draw(seed: u64) -> Sample {
+pub fn draw(seed: u64, has_chains: Bool = false) -> Sample {
   var rng = random.new(seed)
   prices = draw_prices(edit rng)
-  count = 1 + rng.below(3)
+  count = if has_chains { 2 + rng.below(3) } else { 1 + rng.below(3) }
   function_names = rng.sample(names, count)
   callers_first = shuffled(edit rng, List.filled_by(count, at => Int(at)))
   var functions = List<Listing>()
   for position, name in function_names {
     rank = callers_first.find(position) else panic("every function is in the order")
+    safe_callees = callers_first[rank + 1..]
     var steps = List<Step>()
-    for op in draw_ops(edit rng, count, callers_first[rank + 1..]) {
-      mnemonic = draw_mnemonic(edit rng, op)
-      destination = if op is :call(callee) { function_names[callee] } else { "" }
-      steps.push(Step { mnemonic, op, price: prices[mnemonic], destination })
+
+    // A chain has to go through several good functions to matter, so a faulty one is drawn again.
+    for _ in 0..if has_chains { 4 } else { 1 } {
+      steps.clear()
+      for drawn in draw_ops(edit rng, count, safe_callees) {
+        is_extra_call = has_chains and drawn is :plain and not safe_callees.is_empty()
+        op = if is_extra_call {
+          Op.call(pick(edit rng, safe_callees.first_items(2)))
+        } else {
+          drawn
+        }
+
+        mnemonic = draw_mnemonic(edit rng, op)
+        destination = if op is :call(callee) { function_names[callee] } else { "" }
+        steps.push(Step { mnemonic, op, price: prices[mnemonic], destination })
+      }
+
+      draw_labels(edit rng, edit steps)
+      draw_limits(edit rng, edit steps)
+      if has_chains and model.has_good_loops(steps) { break }
     }
 
-    draw_labels(edit rng, edit steps)
-    draw_limits(edit rng, edit steps)
     functions.push(Listing { name, steps })
   }
 
   costs_text = write_costs(edit rng, prices)
   firmware_text = write_firmware(edit rng, edit functions)
-  limits_text = write_limits(edit rng, functions)
-  Sample { functions, routine: callers_first[0], prices, costs_text, firmware_text, limits_text }
+  chained = if has_chains { draw_chains(edit rng, functions) } else { [] }
+  limits_text = write_limits(edit rng, functions, chained)
+  Sample {
+    functions,
+    routine: callers_first[0],
+    chained,
+    prices,
+    costs_text,
+    firmware_text,
+    limits_text,
+  }
 }
 
 pub fn Sample.without_limit(self, function: Int, at: Int) -> Sample {
   var functions = copy @functions, rng = random.new(0)
   edit step = functions[function].steps[at]
   (step.limit, step.limit_label) = (none, "")
-  limits_text = write_limits(edit rng, functions)
+  limits_text = write_limits(edit rng, functions, @chained)
   Sample { ..self, functions, limits_text }
 }
 
@@ -166,6 +197,44 @@ fn draw_limits(edit rng: random.Rng, edit steps: List<Step>) {
   }
 }
 
+// Chains start anywhere, so they overlap, and the routine may not go through them. As with plain
+// limits, they seldom end on a label that would prevent a bound.
+fn draw_chains(edit rng: random.Rng, functions: [Listing]) -> List<ChainedLimit> {
+  var chained = List<ChainedLimit>()
+  for _ in 0..rng.below(30) {
+    var calls = List<Name>(), function = Int(rng.below(functions.size))
+    for _ in 0..1 + rng.below(4) {
+      steps = functions[function].steps
+      call = rng.choice(names_in(function, steps).filter(name => steps[name.at].op is :call(_)))
+        else break
+      calls.push(call)
+      if steps[call.at].op is :call(callee) { function = callee }
+    }
+
+    loop_labels = model.loop_labels(functions[function].steps)
+    is_careless = rng.below(20) == 0
+    targets = names_in(function, functions[function].steps)
+      .filter(name => is_careless or loop_labels.get(name.at) == name.label)
+    target = rng.choice(targets) else continue
+    is_second = chained.any(
+      other => model.places(other.calls + [other.target]) == model.places(calls + [target])
+    )
+    if calls.is_empty() or is_second { continue }
+    chained.push(ChainedLimit { calls, target, repeats: rng.below(5) })
+  }
+
+  chained
+}
+
+fn names_in(function: Int, steps: [Step]) -> List<Name> {
+  var found = List<Name>()
+  for at, step in steps {
+    for label in step.labels { found.push(Name { function, at, label }) }
+  }
+
+  found
+}
+
 // Small costs make routes tie, and large ones tell every instruction from every other.
 fn draw_prices(edit rng: random.Rng) -> Map<Text, Price> {
   most = pick(edit rng, [2, 20, 5000, 1 << 40])
@@ -228,7 +297,7 @@ fn operands_of(step: Step) -> Text {
   }
 }
 
-fn write_limits(edit rng: random.Rng, functions: [Listing]) -> Text {
+fn write_limits(edit rng: random.Rng, functions: [Listing], chained: [ChainedLimit]) -> Text {
   var page = Page.new(rng.next()), entries = List<Text>()
   for function in functions {
     for step in function.steps {
@@ -237,6 +306,16 @@ fn write_limits(edit rng: random.Rng, functions: [Listing]) -> Text {
     }
   }
 
-  for entry in shuffled(edit rng, entries) { _ = page.add(entry) }
+  entries = shuffled(edit rng, entries)
+  var at = 0
+  for limit in chained {
+    written =
+      (limit.calls + [limit.target]).map(name => "{functions[name.function].name}.{name.label}")
+    at += rng.below(entries.size - at + 1)
+    entries.insert(at, "{written.join("{page.gap()}>{page.gap()}")}{page.gap()}{limit.repeats}")
+    at += 1
+  }
+
+  for entry in entries { _ = page.add(entry) }
   page.finish()
 }
