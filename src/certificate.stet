@@ -6,7 +6,7 @@
 // The check finds each call's context for itself, so a timing for other calls can't stand in.
 import ./context { Context }
 import ./firmware { Firmware }
-import ./limit_table { Place }
+import ./limit_table { Chain, Place }
 import ./runs { Run, Trail }
 import ./source { Count }
 import ./timing { Mark, Timing }
@@ -28,7 +28,7 @@ pub fn confirms(firmware: Firmware, timings: [Timing?], routine: Size, bound: Co
 
 // It's none unless there's a timing for just this context.
 fn checked_bound(firmware: Firmware, timings: [Timing?], context: Context) -> Count? {
-  claim result == timing_in(firmware, timings, context)?.bound
+  claim result == timing_in(firmware, timings, context.function, context.chains)?.bound
 
   timing = try (try timings.get(context.position(firmware)))
   if timing.context == context { timing.bound } else { none }
@@ -37,26 +37,28 @@ fn checked_bound(firmware: Firmware, timings: [Timing?], context: Context) -> Co
 fn check_function(firmware: Firmware, timing: Timing, timings: [Timing?]) -> Bool {
   claim if result { timing_holds(firmware, timing, timings) }
 
-  function = firmware.functions.get(timing.context.function) else return false
-  code = function.code
-  if timing.marks.size != code.size or code.is_empty() { return false }
+  if not has_all_marks(firmware, timing) or timing.marks.is_empty() { return false }
   start = timing.marks[0] else return false
   if start.enclosing is not none
       or start.arrival < paid_on_entry(firmware, timing.context, 0, start) {
     return false
   }
 
-  for at in 0..code.size {
+  for at in 0..timing.marks.size {
     if not check_instruction(firmware, timing, timings, at) { return false }
   }
 
   true
 }
 
+fn has_all_marks(firmware: Firmware, timing: Timing) -> Bool {
+  firmware.functions.get(timing.context.function) is some(function)
+    and timing.marks.size == function.code.size
+}
+
 // This works out where an instruction can go for itself, and doesn't trust the analysis's edges.
 fn check_instruction(firmware: Firmware, timing: Timing, timings: [Timing?], at: Size) -> Bool {
-  require timing.context.function < firmware.functions.size and at < timing.marks.size
-  require timing.marks.size == firmware.functions[timing.context.function].code.size
+  require has_all_marks(firmware, timing) and at < timing.marks.size
   claim if result { instruction_holds(firmware, timing, timings, at) }
 
   code = firmware.functions[timing.context.function].code
@@ -77,6 +79,7 @@ fn check_instruction(firmware: Firmware, timing: Timing, timings: [Timing?], at:
 
 // `spent` is the most that a run can have spent by the end of the edge.
 fn check_edge(firmware: Firmware, timing: Timing, from: Size, to: Size, spent: i128) -> Bool {
+  require has_all_marks(firmware, timing)
   claim if result { edge_holds(firmware, timing, from, to, spent) }
 
   marks = timing.marks
@@ -93,6 +96,8 @@ fn check_edge(firmware: Firmware, timing: Timing, from: Size, to: Size, spent: i
 }
 
 fn paid_on_entry(firmware: Firmware, context: Context, at: Size, mark: Mark) -> i128 {
+  require context.function < firmware.functions.size
+    and at < firmware.functions[context.function].code.size
   claim result == credit_at(limit_in(firmware, context, at), 0, mark.repeat)
 
   if mark.repeat == 0 { return 0 }

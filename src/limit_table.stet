@@ -3,7 +3,10 @@
 // The chains are kept as a tree, with each under the one that's a call shorter. So a search can
 // follow them all at once, a call at a time, and never has to look at a whole stack of calls.
 
+import ./runs
 import ./source { Count }
+
+part proofs/limit_table
 
 // An instruction: its function's position in the firmware, and its own position in that.
 pub data Place { function: Size, at: Size }
@@ -29,6 +32,8 @@ pub type LimitTable {
   limited_for_calls: Set<Place> = Set(),
   call_labels: Map<Place, Str> = Map(),
 }
+  claim is_tree(@longer, @links)
+  claim every link, _ in @limits { link.chain <= @links.size }
 
 pub fn LimitTable.new() -> LimitTable { LimitTable {} }
 
@@ -48,15 +53,41 @@ pub fn LimitTable.get(self, calls: [Place], place: Place) -> Limit? {
   claim result == @written(calls, place)
 
   var chain = no_calls
-  for call in calls { chain = try @longer.get(Link { chain, place: call }) }
+  for done, call in calls {
+    invariant chain_of(@longer, calls[..done]) == chain
+
+    proof begins_with_a_chain(@longer, calls, done + 1)
+    chain = try @longer.get(Link { chain, place: call })
+  }
+
   @limits.get(Link { chain, place })
 }
 
 pub fn LimitTable.put(edit self, calls: [Place], place: Place, limit: Limit) {
   from self, limit
 
+  claim @written(calls, place) == limit
+  claim every other_calls: [Place], other: Place {
+    (other_calls == calls and other == place)
+      or @written(other_calls, other) == (old self).written(other_calls, other)
+  }
+
   var chain = no_calls
-  for call in calls { chain = @extend(chain, call) }
+  for done, call in calls {
+    invariant chain <= @links.size and chain_of(@longer, calls[..done]) == chain
+    invariant every other_calls: [Place], other: Place {
+      @written(other_calls, other) == (old self).written(other_calls, other)
+    }
+
+    chain = @extend(chain, call)
+  }
+
+  prove every other: [Place] {
+    if chain_of(@longer, other) == chain { other == calls }
+  } by {
+    chains_differ(@longer, @links, other, calls)
+  }
+
   @limits[Link { chain, place }] = limit
   if not calls.is_empty() { @limited_for_calls.add(place) }
 }
@@ -65,18 +96,33 @@ pub fn LimitTable.put(edit self, calls: [Place], place: Place, limit: Limit) {
 pub fn LimitTable.has_chain_to(self, place: Place) -> Bool { @limited_for_calls.has(place) }
 
 fn LimitTable.extend(edit self, chain: Chain, call: Place) -> Chain {
+  require chain <= @links.size
+
+  claim result <= @links.size
+  claim every calls: [Place] {
+    if chain_of(old @longer, calls) == chain { chain_of(@longer, calls + [call]) == result }
+  }
+
+  claim every calls: [Place], place: Place {
+    @written(calls, place) == (old self).written(calls, place)
+  }
+
   link = Link { chain, place: call }
   if @longer.get(link) is some(known) { return known }
   @links.push(link)
   @longer[link] = @links.size
+  prove every calls: [Place] { is_kept(old @longer, @longer, calls, @links.size) } by {
+    chains_are_kept(old @longer, old @links, @longer, link, calls)
+  }
+
   @links.size
 }
 
 // A call with several labels goes by the first that it's given here.
-pub fn LimitTable.name_call(edit self, call: Place, label: Str) {
-  from self, label
+pub fn LimitTable.name_calls(edit self, calls: [Place], labels: [Str]) {
+  from self, labels
 
-  _ = @call_labels.get_or_insert(call, label)
+  for at, call in calls { _ = @call_labels.get_or_insert(call, labels[at]) }
 }
 
 // Returns the function that makes each of a chain's calls, and the label that the call goes by.
@@ -93,16 +139,11 @@ pub fn LimitTable.named_calls(self, chain: Chain) -> List<(Size, Str)> {
   calls
 }
 
-// The chains that some calls end with, longest first.
-pub spec fn LimitTable.chains_after(self, calls: [Place]) -> [Chain] {
-  if calls.is_empty() { return [] }
-  shorter = @chains_after(calls[1..])
-  if chain_of(@longer, calls) is some(chain) { [chain] + shorter } else { shorter }
-}
-
 // Given the chains that some calls end with, longest first, returns those that they end with after
 // one more. The chain of no calls is left out, since it's always there.
 pub fn LimitTable.after_call(self, chains: [Chain], call: Place) -> List<Chain> {
+  claim result == @lengthened(chains, call)
+
   var after = chains.filter_map(chain => @longer.get(Link { chain, place: call }))
   if @longer.get(Link { chain: no_calls, place: call }) is some(chain) { after.push(chain) }
   after
@@ -110,7 +151,11 @@ pub fn LimitTable.after_call(self, chains: [Chain], call: Place) -> List<Chain> 
 
 // Returns the limit that wins, after calls that end with these chains.
 pub fn LimitTable.winner(self, chains: [Chain], place: Place) -> Limit? {
-  for chain in chains {
+  claim result == @winner_of(chains, place)
+
+  for done, chain in chains {
+    invariant @winner_of(chains[done..], place) == @winner_of(chains, place)
+
     if @limits.get(Link { chain, place }) is some(limit) { return limit }
   }
 

@@ -22,16 +22,8 @@ pub fn apply(text: Str, edit firmware: Firmware) {
     spec done += [(line, entry)]
     words = entry.words().list()
     check_form(line, words)
-    var calls = List<Place>()
-    var (place, label) = locate(firmware, line, words[0])
-    for step in 1..words.size / 2 {
-      (next, next_label) = locate(firmware, line, words[2 * step])
-      check_call(firmware, line, words[2 * step - 2], place, next.function)
-      firmware.limits.name_call(place, label)
-      calls.push(place)
-      (place, label) = (next, next_label)
-    }
-
+    Subject { calls, call_labels, place, label } =
+      parse_subject(firmware, line, words[..words.size - 1])
     if firmware.limits.get(calls, place) is not none {
       scope = if calls.is_empty() { "" } else { " for these calls" }
       fail Mistake {
@@ -41,16 +33,64 @@ pub fn apply(text: Str, edit firmware: Firmware) {
     }
 
     repeats = source.parse_count(line, words[words.size - 1])
+    prove meaning.limited_by(entry, firmware.functions, firmware.by_name) == (calls, place)
     firmware.limits.put(calls, place, Limit { repeats, label })
+    firmware.limits.name_calls(calls, call_labels)
   }
+}
+
+// What a limit is for, and the labels that it was written with.
+type Subject { calls: List<Place>, call_labels: List<Str>, place: Place, label: Str }
+
+// `words` are names, with a `>` between each two.
+fn parse_subject(firmware: Firmware, line: Size, words: [Str]) -> Subject {
+  from words
+
+  require words.size % 2 == 1
+  proved require every at in 0..words.size / 2 { words[2 * at + 1] == ">" }
+
+  claim if succeeds {
+    meaning.calls_in(words[..words.size - 1], firmware.functions, firmware.by_name) == result.calls
+      and meaning.place_of(words[words.size - 1], firmware.functions, firmware.by_name)
+        == result.place
+      and words[words.size - 1].cut('.').1 == result.label
+  }
+
+  var calls = List<Place>(), call_labels = List<Str>()
+  var (place, label) = locate(firmware, line, words[0])
+  for step in 0..words.size / 2 {
+    invariant meaning.calls_in(words[..2 * step], firmware.functions, firmware.by_name) == calls
+    invariant meaning.place_of(words[2 * step], firmware.functions, firmware.by_name) == place
+    invariant words[2 * step].cut('.').1 == label
+
+    (next, next_label) = locate(firmware, line, words[2 * step + 2])
+    check_call(firmware, line, words[2 * step], place, next.function)
+    calls.push(place)
+    call_labels.push(label)
+    (place, label) = (next, next_label)
+  }
+
+  Subject { calls, call_labels, place, label }
 }
 
 const malformed = "expected 'FUNCTION.LABEL REPEATS'"
 
 // The words have to be names with a `>` between each two, and then one more.
 fn check_form(line: Size, words: [Str]) {
+  claim if succeeds {
+    words.size >= 2
+      and words.size % 2 == 0
+      and every at in 0..words.size / 2 - 1 { words[2 * at + 1] == ">" }
+  }
+
   var is_well_formed = words.size >= 2 and words.size % 2 == 0
   for at, word in words {
+    invariant if is_well_formed {
+      words.size >= 2
+        and words.size % 2 == 0
+        and every done in 0..min(at, words.size - 1) { done % 2 == 0 or words[done] == ">" }
+    }
+
     if (word == ">") != (at % 2 == 1 and at < words.size - 1) { is_well_formed = false }
   }
 
@@ -76,6 +116,11 @@ fn check_call(firmware: Firmware, line: Size, name: Str, place: Place, callee: S
 // Returns the instruction that a name such as `f.again` is on, and the name's label.
 fn locate(firmware: Firmware, line: Size, name: Str) -> (Place, Str) {
   from name
+
+  claim if succeeds {
+    meaning.place_of(name, firmware.functions, firmware.by_name) == result.0
+      and name.cut('.').1 == result.1
+  }
 
   (function_name, some(label)) = name.cut('.') else fail Mistake { line, message: malformed }
   function = firmware.by_name.get(function_name)

@@ -109,7 +109,8 @@ pub spec fn limit_after(limits: LimitTable, calls: [Place], place: Place) -> Lim
 }
 
 pub spec fn place_at(firmware: Firmware, function: Int, at: Int) -> Place? {
-  if 0 <= at < code_of(firmware.functions, function).size { Place { function, at } } else { none }
+  if function < 0 or function >= firmware.functions.size { return none }
+  if 0 <= at < firmware.functions[function].code.size { Place { function, at } } else { none }
 }
 
 // Here and below, `calls` are all those that led from the routine to `function`.

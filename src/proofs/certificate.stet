@@ -23,7 +23,10 @@ spec fn is_within(marks: [Mark?], at: Int, head: Int) -> Bool {
 }
 
 spec fn limit_in(firmware: Firmware, context: Context, at: Int) -> Int? {
-  if 0 <= at <= Size.largest() { context.limit_at(firmware, at)?.repeats } else { none }
+  firmware.limits.winner_of(
+    context.chains,
+    try runs.place_at(firmware, context.function, at),
+  )?.repeats
 }
 
 // What has been paid for the repeats that a loop has left.
@@ -54,8 +57,7 @@ spec fn instruction_holds(firmware: Firmware, timing: Timing, timings: [Timing?]
     :jump(to) => edge_holds(firmware, timing, at, to, if_taken)
     :branch(to) => edge_holds(firmware, timing, at, at + 1, if_through)
       and edge_holds(firmware, timing, at, to, if_taken)
-    :call(_) => timing.context.callee(firmware, at) is some(callee)
-      and timing_in(firmware, timings, callee) is some(called)
+    :call(callee) => timing_of_call(firmware, timings, timing.context, at, callee) is some(called)
       and edge_holds(firmware, timing, at, at + 1, if_through + called.bound)
     :ret => if_through <= timing.bound
   }
@@ -70,9 +72,36 @@ spec fn timing_holds(firmware: Firmware, timing: Timing, timings: [Timing?]) -> 
     and every at in 0..code.size { instruction_holds(firmware, timing, timings, at) }
 }
 
-spec fn timing_in(firmware: Firmware, timings: [Timing?], context: Context) -> Timing? {
-  timing = try (try timings.get(context.position(firmware)))
-  if timing.context == context { timing } else { none }
+spec fn timing_in(
+  firmware: Firmware,
+  timings: [Timing?],
+  function: Int,
+  chains: [Chain],
+) -> Timing? {
+  position = if chains.first() is some(chain) {
+    firmware.functions.size + chain - 1
+  } else {
+    function
+  }
+
+  if position < 0 or position >= timings.size { return none }
+  timing = try timings[position]
+  if timing.context.function == function and timing.context.chains == chains {
+    timing
+  } else {
+    none
+  }
+}
+
+spec fn timing_of_call(
+  firmware: Firmware,
+  timings: [Timing?],
+  caller: Context,
+  at: Int,
+  callee: Int,
+) -> Timing? {
+  call = try runs.place_at(firmware, caller.function, at)
+  timing_in(firmware, timings, callee, firmware.limits.lengthened(caller.chains, call))
 }
 
 spec fn all_hold(firmware: Firmware, timings: [Timing?]) -> Bool {
@@ -222,24 +251,23 @@ proof fn run_is_covered(
   }
 
   marks = timing.marks
+  if trail is :visit(_, at, _) and runs.place_at(firmware, function, at) is some(place) {
+    limit_table.winner_applies(firmware.limits, calls, place)
+  }
+
   if run is :step(before, cycles, to) {
     run_is_covered(firmware, timings, calls, timing, before)
     from = runs.position(runs.trail_of(before))
     edge_is_paid_for(firmware, timing, runs.trail_of(before), to, arrival_at(marks, from) + cycles)
   }
 
-  if run is :call(before, cycles, _, inside) {
+  if run is :call(before, cycles, callee, inside) {
     run_is_covered(firmware, timings, calls, timing, before)
     from = runs.position(runs.trail_of(before))
-    if timing.context.callee(firmware, from) is some(callee)
-        and timing_in(firmware, timings, callee) is some(called) {
-      run_is_covered(
-        firmware,
-        timings,
-        runs.with_call(firmware, calls, function, before),
-        called,
-        inside,
-      )
+    if runs.place_at(firmware, function, from) is some(call)
+        and timing_of_call(firmware, timings, timing.context, from, callee) is some(called) {
+      limit_table.chains_follow_a_call(firmware.limits, calls, call)
+      run_is_covered(firmware, timings, calls + [call], called, inside)
       edge_is_paid_for(
         firmware,
         timing,
@@ -254,7 +282,7 @@ proof fn run_is_covered(
 }
 
 proof fn bounds_hold(firmware: Firmware, timings: [Timing?], routine: Size, bound: Int) {
-  spec timed = timing_in(firmware, timings, Context { function: routine })
+  spec timed = timing_in(firmware, timings, routine, [])
 
   require all_hold(firmware, timings), timed?.bound == bound
 
