@@ -108,6 +108,21 @@ pub spec fn limit_after(limits: LimitTable, calls: [Place], place: Place) -> Lim
   if calls.is_empty() { none } else { limit_after(limits, calls[1..], place) }
 }
 
+// A limit for one call never applies to another. What applies was written for this instruction,
+// and for the very calls that led to it last. No longer chain of those calls has a limit.
+pub proof fn only_its_own_limit_applies(limits: LimitTable, calls: [Place], place: Place) {
+  claim if limit_after(limits, calls, place) is some(limit) {
+    any first in 0..=calls.size {
+      limits.written(calls[first..], place) == limit
+        and every earlier in 0..first { limits.written(calls[earlier..], place) is none }
+    }
+  } else {
+    every first in 0..=calls.size { limits.written(calls[first..], place) is none }
+  }
+
+  if not calls.is_empty() { only_its_own_limit_applies(limits, calls[1..], place) }
+}
+
 pub spec fn place_at(firmware: Firmware, function: Int, at: Int) -> Place? {
   if function < 0 or function >= firmware.functions.size { return none }
   if 0 <= at < firmware.functions[function].code.size { Place { function, at } } else { none }
@@ -215,4 +230,46 @@ pub proof fn one_repeat_is_counted(firmware: Firmware) {
   prove is_run(functions, 0, once) and is_run(functions, 0, out) and is_run(functions, 0, whole)
   prove cycles_of(whole) == 8
   prove if limit?.repeats == 1 { respects_limits(firmware, [], 0, whole) }
+}
+
+// The same loop, in a function that's called by `call g` and `ret`, at 4 each. Whatever the table
+// gives other calls, this one gets its own limit, and without that or a plain one it has none.
+pub proof fn a_call_has_its_own_limit(firmware: Firmware) {
+  spec functions = firmware.functions
+
+  require functions.size == 2 and functions[0].code.size == 2 and functions[1].code.size == 2
+
+  spec caller = functions[0].code
+  spec code = functions[1].code
+  spec call = Place { function: 0, at: 0 }
+  spec own = firmware.limits.written([call], Place { function: 1, at: 0 })
+  spec plain = firmware.limits.written([], Place { function: 1, at: 0 })
+
+  require caller[0].flow == :call(1) and caller[0].cost.cycles == 4
+  require caller[1].flow == :ret and caller[1].cost.cycles == 4
+  require code[0].flow == :branch(0)
+    and code[0].cost.cycles == 1
+    and code[0].cost.cycles_if_taken == 3
+  require code[1].flow == :ret and code[1].cost.cycles == 4
+
+  claim if own?.repeats == 1 { not takes_at_most(firmware, 0, 15) }
+  claim if own is none and plain is none { not has_every_limit(firmware, 0) }
+
+  once: Run = :step(:start, 3, 0)
+  out: Run = :step(once, 1, 1)
+  inside: Run = :ret(out, 4)
+  called: Run = :call(:start, 4, 1, inside)
+  whole: Run = :ret(called, 4)
+  prove trail_of(once) == :visit(:empty, 0, 1)
+  prove trail_of(out) == :visit(:visit(:empty, 0, 1), 1, 0)
+  prove trail_of(called) == :visit(:visit(:empty, 0, 0), 1, 0)
+  prove is_run(functions, 1, once) and is_run(functions, 1, out) and is_run(functions, 1, inside)
+  prove is_run(functions, 0, called) and is_run(functions, 0, whole)
+  prove cycles_of(inside) == 8 and cycles_of(whole) == 16
+  prove with_call(firmware, [], 0, :start) == [call]
+  prove limit_at(firmware, [call], 1, 0) == (own else plain)?.repeats
+  prove if own?.repeats == 1 { respects_limits(firmware, [call], 1, inside) }
+  prove if own?.repeats == 1 { respects_limits(firmware, [], 0, whole) }
+  prove if own is none and plain is none { meets_unlimited_loop(firmware, [call], 1, inside) }
+  prove if own is none and plain is none { meets_unlimited_loop(firmware, [], 0, called) }
 }
