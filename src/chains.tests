@@ -308,6 +308,25 @@ test "a shorter chain still applies inside a call that a longer one names" {
   expect shown.contains("3 repeats of tick.a > g.b > h.y")
 }
 
+test "a mistake in a chain is refused with its line, even where the routine doesn't reach it" {
+  (text, limit_lines, routine, line) = each(
+    (polling, "tick.next 7\npoll.wait 5\ntick.done > poll.wait 1", "poll", 3),
+    (three_sends, "copy.word 3\ntick.status > copy.word 1", "copy", 2),
+    (
+      polling,
+      "tick.next 7\ntick.again > poll.wait 1\npoll.wait 5\ntick.retry > poll.wait 2",
+      "poll",
+      4,
+    ),
+  )
+  _ = report_of(text, limit_lines, each("tick", routine)) catch mistake {
+    expect mistake.line == line
+    return
+  }
+
+  panic("the mistake was accepted")
+}
+
 // What a report gives as its reasons for having no bound.
 fn reasons(text: Str, limit_lines: Str, routine: Str = "tick") -> List<Text> {
   lines = report_of(text, limit_lines, routine).lines()
