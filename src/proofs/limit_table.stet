@@ -77,10 +77,7 @@ pub spec fn LimitTable.winner_of(self, chains: [Chain], place: Place) -> Limit? 
 pub proof fn chains_follow_a_call(table: LimitTable, calls: [Place], call: Place) {
   claim table.chains_after(calls + [call]) == table.lengthened(table.chains_after(calls), call)
 
-  if not calls.is_empty() {
-    chains_follow_a_call(table, calls[1..], call)
-    prove (calls + [call])[1..] == calls[1..] + [call]
-  }
+  if not calls.is_empty() { chains_follow_a_call(table, calls[1..], call) }
 }
 
 // Following the chains finds the limit that applies, by its definition in runs.stet.
