@@ -34,15 +34,16 @@ Breakdown
 ```
 
 The whole report is in [example/pivot.report](example/pivot.report). Each function and loop on the
-route is a part, and is shown once. A part's own cycles leave out the parts that it leads to. The
-last pass through a loop, which leaves it, belongs to the part around the loop.
+route is a part, and is shown once, or once for each name that chains of calls give it. A part's own
+cycles leave out the parts that it leads to. The last pass through a loop, which leaves it, belongs
+to the part around the loop.
 
 It exits with 0 for a pass, 1 if the routine can be late or has no bound, 2 for a bad input, and 3 if
 the report couldn't be written. A closed pipe ends it with 141.
 
 There's no bound if the routine can reach any of these:
 - recursion
-- a loop that has no limit, no way out or more than one way in
+- a loop that has no way out, more than one way in, or no limit for some call that reaches it
 - two loops whose labels are on one instruction
 - a limit inside a loop, on a label where no loop starts
 
@@ -76,6 +77,25 @@ A loop starts where it's entered, and nested loops have to start at different in
 `nop` between their labels if need be, and enter the outer loop at its own label. **If two of your
 loops are listed as one, its limit has to count the repeats of both.**
 
+**A limit may begin with a chain of calls,** if a loop repeats more for some callers than for others:
+
+    copy.word 63
+    tick.status > copy.word 1
+    tick.log > send.body > copy.word 7
+
+Each name before a `>` is a label on a `call` of the next name's function, and `>` stands between
+spaces. The limit applies whenever the loop's function was reached by just those calls, each directly
+inside the one before, whatever led to the first. Where several apply, the longest chain wins, even if
+its number is larger, and a plain limit is the shortest. A chain that the routine doesn't go through
+whole changes no bound, so one table serves every routine.
+
+The report names a call by the longest chain that leads to it and that some limit's chain begins
+with, as in `tick.log > send` and `tick.log > send.body > copy`. Its loops follow suit, as in
+`tick.log > send.body > copy.word`. A loop needs no plain limit if every call that can reach it is
+covered. Otherwise the calls that aren't are listed:
+
+    line 10: the loop copy.word has no limit for the call on line 5
+
 Limits are believed, and registers aren't tracked. So the bound is only as good as your limits, and
 the route may take branches that no data would.
 
@@ -83,9 +103,13 @@ the route may take branches that no data would.
 **Checked on every run, by a check that's proved.** The analysis itself isn't proved. A small check
 (src/certificate.stet) confirms its answer, and if that ever fails the program panics and gives no
 verdict. It's proved, against the definition of a path in src/runs.stet, that once the check accepts:
-- No path from the routine's start to its return that respects the loop limits costs more than the
-  bound, including its calls.
-- No path can repeat a loop that has no limit, so such a loop prevents a pass.
+- No path from the routine's start to its return that respects the limits that apply to it costs more
+  than the bound, including its calls.
+- No path can repeat a loop that has no limit for the calls that led to it, so even one call that's
+  left without a limit prevents a pass.
+
+That definition keeps every call from the routine down, and the limit that applies is the one for the
+longest chain that those calls end with. So a limit for one call never applies to another.
 
 To the proof, a loop is an instruction that a path comes back to. So two loops that start at one
 instruction are one loop, and their limit counts both.
@@ -93,9 +117,9 @@ instruction are one loop, and their limit counts both.
 **Proved.**
 - The firmware that's checked is what the three files say, by the definitions in src/meaning.stet.
   If the files are accepted, each statement is one instruction, with its own line and the cost that
-  the table gives its mnemonic. Each jump, branch and call leads to what it names, and each
-  instruction has just the limit that's written for one of its labels. The routine is the one that
-  you named.
+  the table gives its mnemonic. Each jump, branch and call leads to what it names, and for each
+  chain of calls, or none, each instruction has just the limit that's written for that chain and one
+  of its labels. The routine is the one that you named.
 - A routine that has a bound is judged to pass exactly when the bound meets the deadline.
 - The printed report begins with PASS for a pass, and otherwise with FAIL. Once the command line
   has been read as options, and not as `--help` or a mistake, the exit code is 0 only for a pass.
@@ -107,18 +131,25 @@ say that a good input is accepted, or cover the rest of the report.
 
 **Only tested.** These are compared on thousands of random programs with a model that tries every
 path (src/model.tests). The programs use all 24 instructions, and each has its own costs and layout.
+Thousands of them have chains.
 - Good files are accepted, and a bound is only refused for a good reason.
 - The bound is no higher than it has to be, and it's the number that's printed.
-- The printed route is a real path that respects the limits and costs the bound, and the printed
-  breakdown counts that path. The test follows the report's text, line by line, through the firmware.
+- The printed route is a real path that respects each call's limits and costs the bound, and the
+  printed breakdown counts that path. The test follows the report's text, line by line, through the
+  firmware.
+- Each call has the right name, and just the calls that lack a limit are listed.
 - A loop that has no way out prevents a pass even if it has a limit. The proved bound only covers
   paths that return.
 - Two loops whose labels are on one instruction are refused, unless every way back names the same
   label. A loop never takes another label's limit, and a limit inside a loop is never ignored. These
   are also tried on nested loops whose cycles are known as they're written (src/nested_loops.tests).
 
-So are the command line, which file each option reads, the other exit codes, and that a mistake is
-refused with its line.
+So are the command line, which file each option reads, the other exit codes, the order of the parts,
+and that a mistake is refused with its line, such as a chain that names the wrong call.
 
 A million instructions take up to a second and a half, and 200 to 550 MB. The time grows with the
-number of instructions, and with the number of loops that each jump leaves at once.
+number of instructions, and with the number of loops that each jump leaves at once. A function is
+timed again for each name that chains give it, and not for each way of reaching it. Limits for 10,000
+calls of a small function take a twentieth of a second. A report grows with the square of a chain's
+length, since it names each call on the way, and so does the time for a chain that goes round a
+recursion: a second for 10,000 calls.
