@@ -38,8 +38,8 @@ route is a part, and is shown once, or once for each name that chains of calls g
 cycles leave out the parts that it leads to. The last pass through a loop, which leaves it, belongs
 to the part around the loop.
 
-It exits with 0 for a pass, 1 if the routine can be late or has no bound, 2 for a bad input, and 3 if
-the report couldn't be written. A closed pipe ends it with 141.
+It exits with 0 for a pass, 1 if the routine can be late or has no bound, 2 for a bad input, and 3
+if the report couldn't be written. A closed pipe ends it with 141.
 
 There's no bound if the routine can reach any of these:
 - recursion
@@ -69,25 +69,26 @@ Each file has one entry on a line, and `;` starts a comment.
 `beq 1 3` takes 1 cycle to fall through, and 3 if it's taken.
 
 **Limits** are lines such as `check_towers.next_tower 7`. That loop goes back to its label at most 7
-times, each time that it's entered. Eight passes are 7 repeats if the loop tests at the bottom, and 8
-if it tests at the top, so the number of passes is always a safe limit. Leave out `--limits` to list
-the loops that need one, by the labels that their limits go on.
+times, each time that it's entered. Eight passes are 7 repeats if the loop tests at the bottom, and
+8 if it tests at the top, so the number of passes is always a safe limit. Leave out `--limits` to
+list the loops that need one, by the labels that their limits go on.
 
 A loop starts where it's entered, and nested loops have to start at different instructions. So put a
 `nop` between their labels if need be, and enter the outer loop at its own label. **If two of your
 loops are listed as one, its limit has to count the repeats of both.**
 
-**A limit may begin with a chain of calls,** if a loop repeats more for some callers than for others:
+**A limit may begin with a chain of calls,** if a loop repeats more for some callers than for
+others:
 
     copy.word 63
     tick.status > copy.word 1
     tick.log > send.body > copy.word 7
 
 Each name before a `>` is a label on a `call` of the next name's function, and `>` stands between
-spaces. The limit applies whenever the loop's function was reached by just those calls, each directly
-inside the one before, whatever led to the first. Where several apply, the longest chain wins, even if
-its number is larger, and a plain limit is the shortest. A chain that the routine doesn't go through
-whole changes no bound, so one table serves every routine.
+spaces. The limit applies whenever the loop's function was reached by just those calls, each
+directly inside the one before, whatever led to the first. Where several apply, the longest chain
+wins, even if its number is larger, and a plain limit is the shortest. A chain that the routine
+doesn't go through whole changes no bound, so one table serves every routine.
 
 The report names a call by the longest chain that leads to it and that some limit's chain begins
 with, as in `tick.log > send` and `tick.log > send.body > copy`. Its loops follow suit, as in
@@ -102,14 +103,15 @@ the route may take branches that no data would.
 ## How sure it is
 **Checked on every run, by a check that's proved.** The analysis itself isn't proved. A small check
 (src/certificate.stet) confirms its answer, and if that ever fails the program panics and gives no
-verdict. It's proved, against the definition of a path in src/runs.stet, that once the check accepts:
-- No path from the routine's start to its return that respects the limits that apply to it costs more
-  than the bound, including its calls.
+verdict. It's proved, against the definition of a path in src/runs.stet, that once the check
+accepts:
+- No path from the routine's start to its return that respects the limits that apply to it costs
+  more than the bound, including its calls.
 - No path can repeat a loop that has no limit for the calls that led to it, so even one call that's
   left without a limit prevents a pass.
 
-That definition keeps every call from the routine down, and the limit that applies is the one for the
-longest chain that those calls end with. So a limit for one call never applies to another.
+That definition keeps every call from the routine down, and the limit that applies is the one for
+the longest chain that those calls end with. So a limit for one call never applies to another.
 
 To the proof, a loop is an instruction that a path comes back to. So two loops that start at one
 instruction are one loop, and their limit counts both.
@@ -124,8 +126,8 @@ instruction are one loop, and their limit counts both.
 - The printed report begins with PASS for a pass, and otherwise with FAIL. Once the command line
   has been read as options, and not as `--help` or a mistake, the exit code is 0 only for a pass.
 
-These proofs begin at the files' bytes and the parsed options, and end at that first word. They don't
-say that a good input is accepted, or cover the rest of the report.
+These proofs begin at the files' bytes and the parsed options, and end at that first word. They
+don't say that a good input is accepted, or cover the rest of the report.
 
 **Checked on every run.** The breakdown's runs times its own cycles add up to the bound.
 
@@ -149,7 +151,7 @@ and that a mistake is refused with its line, such as a chain that names the wron
 
 A million instructions take up to a second and a half, and 200 to 550 MB. The time grows with the
 number of instructions, and with the number of loops that each jump leaves at once. A function is
-timed again for each name that chains give it, and not for each way of reaching it. Limits for 10,000
-calls of a small function take a twentieth of a second. A report grows with the square of a chain's
-length, since it names each call on the way, and so does the time for a chain that goes round a
-recursion: a second for 10,000 calls.
+timed again for each name that chains give it, and not for each way of reaching it. Limits for
+10,000 calls of a small function take a twentieth of a second. A report grows with the square of a
+chain's length, since it names each call on the way, and so does the time for a chain that goes
+round a recursion: a second for 10,000 calls.
