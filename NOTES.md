@@ -1,12 +1,11 @@
 # Notes
 
 ## Open questions
-- **Which limit has to be on the loop's own label, where several apply?** Here it's the one that
-  wins. If that's on another label of the instruction, the routine has no bound, and a shorter chain
-  doesn't step in, since that would drop a limit without a word. One that loses isn't looked at.
-- **Does a chain that the routine doesn't go through whole change the report's words?** It changes
-  no bound and no verdict. But here it's still one of the table's chains. So it names the calls that
-  it begins with, it may choose a call's label, and its loop "has limits for other calls".
+- **Which way is a time rounded?** The ticket for `--clock` doesn't say. Here it's never in the
+  routine's favor, since the nearest value could break rules 1 and 3. A deadline is rounded down to
+  whole cycles. In microseconds, the bound is rounded up, and the deadline and the margin down. So
+  the margin can be 0.1 more than the other two rows suggest, and a pass with almost no margin can
+  show a bound that's 0.1 above its deadline. The cycles are exact, and they decide.
 
 ## What must always hold
 1. No path that respects the limits that apply to it costs more than the reported bound.
@@ -16,11 +15,17 @@
 5. The printed route is a real path that respects each call's limits, and it costs exactly the bound.
 6. A mistake in an input is refused with its line, and is never guessed at.
 7. A limit for one call never applies to another.
+8. A time or a rate gives the same answer in whichever unit it's written.
 
 ## Other rules
 - A bound that equals the deadline passes. The bound includes the routine's own `ret`, but not the
   call that starts it.
-- Every instruction takes at least 1 cycle. Costs, limits and the deadline are below 2^63.
+- Every instruction takes at least 1 cycle. Costs, limits, the clock's hertz and the deadline's
+  cycles, once they're rounded, are below 2^63.
+- A time that's less than one cycle is a deadline of 0. A bare number of cycles may have a sign, as
+  in `+5`, but a time or a rate may not.
+- A row's microseconds come from its cycles, so the deadline's may be less than the time that was
+  given. A late routine's margin is always negative, in microseconds too.
 - If a repeat or a path takes 2^63 cycles or more, the routine has no bound, even where a limit rules
   that path out, as it does one more pass through the body of a loop that has used up its repeats.
 - Files are UTF-8, and lines end with LF or CR LF. A carriage return with more text after it on its
@@ -34,6 +39,11 @@
   if a `>` lacks a name or a space on either side.
 - The rules on which label may carry a limit hold wherever that limit applies. Naming a call in a
   chain doesn't limit its label, and limiting a call's label doesn't name the call.
+- A limit that loses to a longer chain still has to be on the loop's own label. If the winner is, and
+  a loser is on another label of that instruction, "no loop starts at" the loser's. That isn't listed
+  beside a winner on the wrong label, two loops at that instruction, or no way out of its loop.
+- A chain that the routine doesn't go through whole may change the report's words. It names the calls
+  that it begins with, it may choose a call's label, and its loop "has limits for other calls".
 - The order of the table's lines changes no bound. A call with several labels goes by the first that
   the table's chains use for it, from the top and from the left.
 - Parts are ordered as if each named call had a function of its own.
