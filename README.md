@@ -45,7 +45,7 @@ There's no bound if the routine can reach any of these:
 - recursion
 - a loop that has no way out, more than one way in, or no limit for some call that reaches it
 - two loops whose labels are on one instruction
-- a limit inside a loop, on a label where no loop starts
+- a limit inside a loop, on a label where no loop starts, even if it loses to a longer chain
 
 ## The inputs
 Each file has one entry on a line, and `;` starts a comment.
@@ -87,8 +87,10 @@ others:
 Each name before a `>` is a label on a `call` of the next name's function, and `>` stands between
 spaces. The limit applies whenever the loop's function was reached by just those calls, each
 directly inside the one before, whatever led to the first. Where several apply, the longest chain
-wins, even if its number is larger, and a plain limit is the shortest. A chain that the routine
-doesn't go through whole changes no bound, so one table serves every routine.
+wins, even if its number is larger, and a plain limit is the shortest. The ones that lose have to be
+on the loop's own label too, since one on another label of its instruction may be meant for a second
+loop. A chain that the routine doesn't go through whole changes no bound, so one table serves every
+routine.
 
 The report names a call by the longest chain that leads to it and that some limit's chain begins
 with, as in `tick.log > send` and `tick.log > send.body > copy`. Its loops follow suit, as in
@@ -145,6 +147,7 @@ Thousands of them have chains.
 - Two loops whose labels are on one instruction are refused, unless every way back names the same
   label. A loop never takes another label's limit, and a limit inside a loop is never ignored. These
   are also tried on nested loops whose cycles are known as they're written (src/nested_loops.tests).
+- A limit on another label of a loop's instruction prevents a bound, whether it wins or loses.
 
 So are the command line, which file each option reads, the other exit codes, the order of the parts,
 and that a mistake is refused with its line, such as a chain that names the wrong call.

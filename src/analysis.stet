@@ -195,6 +195,18 @@ fn obstacles_in_loops(
       obstacles.push(Obstacle { function, at: head, cause: :shared_head, label })
     } else if limit_label != label {
       obstacles.push(Obstacle { function, at: head, cause: :no_limit, label, limit_label })
+    } else if code[head].has_several_labels {
+      // A limit on another label may be meant for a second loop too, even though it loses.
+      for limit in context.all_limits_at(firmware, head) {
+        if limit.label == label { continue }
+        obstacles.push(Obstacle {
+          function,
+          at: head,
+          cause: :stray_limit,
+          label,
+          limit_label: limit.label,
+        })
+      }
     }
   }
 

@@ -377,12 +377,72 @@ test "a limit on the wrong label is refused wherever it wins, and is listed once
       + "the one for g.x has to count every way back",
   ]
 
-  for harmless in [
-    "g.x 1\nidle.d > g.other 1\nidle.d > g.inside 1",
-    "g.other 1\ntick.a > g.x 1\ntick.b > g.x 1\ntick.c > g.x 1",
-  ] {
-    expect report_of(text, harmless).starts_with("PASS")
+  expect report_of(text, "g.x 1\nidle.d > g.other 1\nidle.d > g.inside 1").starts_with("PASS")
+  expect reasons(text, "g.other 1\ntick.a > g.x 1\ntick.b > g.x 1\ntick.c > g.x 1")
+    == [stray(7, "g.other", "g.x")]
+}
+
+fn stray(line: Int, name: Str, loop_name: Str) -> Text {
+  "line {line}: no loop starts at {name}, so its limit can't apply; "
+    + "the one for {loop_name} has to count every way back"
+}
+
+test "a limit that loses to a longer chain isn't ignored, if it may be for a second loop" {
+  text = """
+    func tick
+    log:  call copy
+          ret
+    func copy
+    row:
+    word: ld   r2, r3, 0
+          bne  r1, r0, word
+          addi r4, r4, -1
+          bne  r4, r0, word
+          ret
+    """
+  expect report_of(text, "copy.row 7\ntick.log > copy.word 63\n", "tick", 1000)
+    == "FAIL: tick has no bound\n  {stray(6, "copy.row", "copy.word")}\n"
+}
+
+// Three limits can apply, and each is left out or is on one of the instruction's labels.
+test "if the winner is on the loop's label, each other label that has a loser is listed once" {
+  text = "func tick\na: call g\nret\nfunc g\nb: call h\nret\nfunc h\nx: y: z: beq r0, r0, x\nret"
+  var limit_lines = "", longest_first = List<Str>()
+  for chain in ["tick.a > g.b > ", "g.b > ", ""] {
+    label = each("", "x", "y", "z")
+    if label == "" { continue }
+    limit_lines += "{chain}h.{label} 1\n"
+    longest_first.push(label)
   }
+
+  missing = "line 8: the loop h.x has no limit"
+  strays = Set.of(longest_first).keys().filter(label => label != "x")
+  match longest_first {
+    [] => expect reasons(text, limit_lines) == [missing]
+    ["x", ..] if strays.is_empty() => expect report_of(text, limit_lines).starts_with("PASS")
+    ["x", ..] =>
+      expect reasons(text, limit_lines) == strays.map(label => stray(8, "h.{label}", "h.x"))
+    [winner, ..] =>
+      expect reasons(text, limit_lines) == ["{missing}; the one for h.{winner} doesn't apply to it"]
+  }
+}
+
+test "a loser only matters at a loop, after calls that the routine makes" {
+  text = "func tick\na: call g\nret\nfunc idle\nb: call g\nret\n"
+    + "func g\nx: y: beq r0, r0, x\nafter: end: ret"
+  limit_lines = each("tick.a > g.x 1\nidle.b > g.y 1", "g.x 1\ntick.a > g.after 1\ng.end 1")
+  expect report_of(text, limit_lines).starts_with("PASS")
+}
+
+test "a loser isn't listed for a loop that's refused anyway" {
+  (body, reason) = each(
+    ("y: x: jmp x", "line 5: the loop g.x has no way out"),
+    (
+      "y: x: beq r0, r0, x\nbeq r0, r0, y\nret",
+      "line 5: two loops start at g.x; put a nop between their labels, and limit each",
+    ),
+  )
+  expect reasons("func tick\na: call g\nret\nfunc g\n{body}", "g.y 1\ntick.a > g.x 1") == [reason]
 }
 
 test "each other reason is listed once, with plain names" {

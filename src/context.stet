@@ -29,3 +29,10 @@ pub fn Context.limit_at(self, firmware: Firmware, at: Size) -> Limit? {
 
   firmware.limits.winner(@chains, Place { function: @function, at })
 }
+
+// The one that wins, and those that lose to it.
+pub fn Context.all_limits_at(self, firmware: Firmware, at: Size) -> List<Limit> {
+  from firmware, self
+
+  firmware.limits.contenders(@chains, Place { function: @function, at })
+}

@@ -161,3 +161,8 @@ pub fn LimitTable.winner(self, chains: [Chain], place: Place) -> Limit? {
 
   @limits.get(Link { chain: no_calls, place })
 }
+
+// Returns every limit that applies after calls that end with these chains, from the winner down.
+pub fn LimitTable.contenders(self, chains: [Chain], place: Place) -> List<Limit> {
+  (chains + [no_calls]).filter_map(chain => @limits.get(Link { chain, place }))
+}

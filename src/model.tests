@@ -20,6 +20,18 @@ pub fn steps_after(sample: Sample, calls: Calls, function: Int) -> List<Step> {
   steps
 }
 
+// The labels of all the limits that apply to an instruction after these calls, even those that
+// lose.
+pub fn limited_labels(sample: Sample, calls: Calls, function: Int, at: Int) -> List<Text> {
+  step = sample.functions[function].steps[at]
+  var labels = sample.chained
+    .filter(limit => (limit.target.function, limit.target.at) == (function, at))
+    .filter(limit => ends_with(calls, limit.calls))
+    .map(limit => limit.target.label)
+  if step.limit is not none { labels.push(step.limit_label) }
+  labels
+}
+
 // The longest chain that leads here and that some limit's chain begins with, and then the function.
 pub fn call_name(sample: Sample, calls: Calls, function: Int) -> Text {
   var chain = List<Name>()
@@ -108,6 +120,9 @@ pub fn has_bound(sample: Sample, function: Int, calls: Calls = []) -> Bool {
   }
 
   has_good_loops(steps)
+    and loop_labels(steps).all(
+      (head, label) => limited_labels(sample, calls, function, head).all(other => other == label)
+    )
 }
 
 pub fn has_good_loops(steps: [Step]) -> Bool {

@@ -1,7 +1,7 @@
 import ./helpers { loaded }
 import ./model
 import ./printed_route { number, words_in }
-import ./samples { Sample }
+import ./samples { Name, Sample }
 
 // Reads the numbers back from the text, as a person who checks the report would.
 fn check_printed_sums(sample: Sample, deadline: Count) {
@@ -128,6 +128,44 @@ test "without a loop's plain limit, just the calls that needed it are listed" {
   }
 
   expect covered > 100 and with_several_calls > 100
+}
+
+// The lines for a loop whose plain limit is on another label, in a sample that has no other fault.
+fn expected_for_moved(sample: Sample, moved: Name, label: Str) -> Set<Text> {
+  listing = sample.functions[moved.function]
+  (own, other) = ("{listing.name}.{label}", "{listing.name}.{moved.label}")
+  Set.of(model.ways_to(sample, moved.function, sample.routine).map(calls => {
+    winner = model.steps_after(sample, calls, moved.function)[moved.at].limit_label
+    "  line {listing.steps[moved.at].line}: "
+      + if winner == label {
+        "no loop starts at {other}, so its limit can't apply; the one for {own} has to count every way back"
+      } else {
+        "the loop {own} has no limit; the one for {other} doesn't apply to it"
+      }
+  }))
+}
+
+test "a plain limit on another label of a loop's instruction prevents a bound, win or lose" {
+  set_time_limit(120s)
+  var only_lost = 0
+  for seed in 0..2000 {
+    sample = samples.draw(u64(seed), has_chains: true)
+    if not model.has_bound(sample, sample.routine) { continue }
+    for (function, at) in model.loop_heads(sample, sample.routine) {
+      steps = sample.functions[function].steps
+      label = model.loop_labels(steps)[at]
+      for other in steps[at].labels.filter(each => each != label) {
+        moved = Name { function, at, label: other }
+        faulty = sample.with_limit(moved)
+        expect not model.has_bound(faulty, faulty.routine)
+        reasons = printed(faulty).lines()[1..].map(line => "{line}")
+        expect reasons.sorted() == expected_for_moved(faulty, moved, label).keys().sorted()
+        if reasons.all(line => line.contains("no loop starts")) { only_lost += 1 }
+      }
+    }
+  }
+
+  expect only_lost > 50
 }
 
 // Slows each sample until its bound is just over 2^63, and then until it's just under.

@@ -130,6 +130,15 @@ pub fn Sample.without_limit(self, function: Int, at: Int) -> Sample {
   Sample { ..self, functions, limits_text }
 }
 
+// The same, but with a plain limit on this label, in place of any that its instruction had.
+pub fn Sample.with_limit(self, name: Name) -> Sample {
+  var functions = copy @functions, rng = random.new(0)
+  edit step = functions[name.function].steps[name.at]
+  (step.limit, step.limit_label) = (1, name.label)
+  limits_text = write_limits(edit rng, functions, @chained)
+  Sample { ..self, functions, limits_text }
+}
+
 // The same firmware on a processor that's `factor` times as slow.
 pub fn Sample.slowed(self, factor: Int) -> Sample {
   var functions = copy @functions, prices = copy @prices, rng = random.new(0)
