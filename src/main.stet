@@ -1,4 +1,4 @@
-// longest-time FIRMWARE ROUTINE --costs FILE [--limits FILE] --deadline CYCLES
+// longest-time FIRMWARE ROUTINE --costs FILE [--limits FILE] [--clock RATE] --deadline CYCLES
 //
 // Exits with 0 if the routine passes, 1 if it doesn't, 2 if an input can't be read or has a
 // mistake, and 3 if the report couldn't be written.
@@ -6,6 +6,7 @@ import cli
 import io
 import system
 import ./assembly
+import ./clock
 import ./costs
 import ./firmware { Firmware }
 import ./limits
@@ -20,11 +21,15 @@ data Options {
   routine: Text,       // the function to time
   costs: cli.File,     // the cycles of each instruction
   limits: cli.File?,   // the most repeats of each loop
+  clock: Text?,        // the processor's rate, as in 8MHz, 32.768kHz or 7372800Hz
   deadline: Count,     // the most cycles that the routine may take
 }
 
 Options is cli.Cli {
-  firmware as "FIRMWARE", routine as "ROUTINE", deadline as "--deadline CYCLES"
+  firmware as "FIRMWARE",
+  routine as "ROUTINE",
+  clock as "--clock RATE",
+  deadline as "--deadline CYCLES"
 }
 
 // Each case holds the message for the user.
@@ -37,6 +42,8 @@ fn read(file: cli.File) -> List<u8> {
 fn located(file: cli.File, mistake: Mistake) -> Failure {
   :bad_input("{file.text()}:{mistake.line}: {mistake.message}")
 }
+
+fn misused(problem: clock.Problem) -> Failure { :bad_input("{problem.message} (see --help)") }
 
 // The contents of the three files. Without `--limits`, that one is empty.
 data Inputs { costs: List<u8>, firmware: List<u8>, limits: List<u8> }
@@ -90,17 +97,18 @@ fn run(options: Options) -> Bool {
     any report.render returned text { io.printed() == text.bytes }
   }
 
-  claim before report.render(_, _, deadline, shown) {
+  claim before report.render(_, _, deadline, shown, _) {
     deadline == options.deadline and last verdict.judge returned judged and identical(judged, shown)
   }
 
+  rate = options.clock.map(text => clock.parse_rate(text)) catch e { fail misused(e) }
   inputs = read_inputs(options)
   firmware = load(options, inputs)
   routine = firmware.by_name.get(options.routine) else fail Failure.bad_input(
     "{options.firmware.text()}: there's no function '{options.routine}'"
   )
   judged = verdict.judge(firmware, routine, options.deadline)
-  output = report.render(firmware, routine, options.deadline, judged)
+  output = report.render(firmware, routine, options.deadline, judged, rate)
   io.with_stdout(print => print(output)) catch e {
     fail Failure.write_failed("the report is incomplete: {e.text()}")
   }

@@ -49,6 +49,49 @@ test "the example's whole report" with scenarios {
   })
 }
 
+fn check_towers_with(options: Str) -> CommandResult {
+  run_command("asm check_towers --costs costs --limits limits {options}")
+}
+
+test "a clock adds times to the three rows at the top, and changes nothing else" with scenarios {
+  with_example(() => {
+    top = """
+      PASS: check_towers meets its deadline
+        Bound     1,924  cycles  240.5  us
+        Deadline  2,000  cycles  250.0  us
+        Margin       76  cycles    9.5  us
+      """
+    rest = pivot_report.utf8_lossy().cut_text("\n\n").1 else panic("a report has sections")
+    expect check_towers_with("--clock 8MHz --deadline 2000")
+      == CommandResult { stdout: "{top}\n\n{rest}" }
+
+    no_limits = "asm check_towers --costs costs --deadline 2000"
+    expect run_command("{no_limits} --clock 8MHz") == run_command(no_limits)
+  })
+}
+
+test "a routine that's late by less than a tenth of a microsecond shows it" with scenarios {
+  with_example(() => {
+    late = check_towers_with("--clock 100MHz --deadline 1923")
+    expect late.exit_code == 1
+    expect late.stdout.starts_with("""
+      FAIL: check_towers can miss its deadline
+        Bound     1,924  cycles  19.3  us
+        Deadline  1,923  cycles  19.2  us
+        Margin       -1  cycles  -0.1  us
+      """)
+  })
+}
+
+test "a bad clock is refused by name, even if there's no bound" with scenarios {
+  clock = each("8", "-8MHz", "0Hz", "7.3728kHz", "9223372036854775808Hz", "1Hz --clock 1Hz", "")
+  with_example(() => {
+    result = run_command("asm check_towers --costs costs --deadline 9 --clock {clock}")
+    expect result.exit_code == 2 and result.stdout == ""
+    expect result.stderr.starts_with("longest-time: --clock ")
+  })
+}
+
 test "loops without limits prevent a pass, whatever the deadline" with scenarios {
   with_example(() => {
     expect run_command("asm check_towers --costs costs --deadline {Int.max_value()}")

@@ -1,29 +1,42 @@
 // Puts a verdict into words.
 import unicode
 import ./analysis { Analysis, Obstacle }
+import ./clock { Hertz }
 import ./context { Context }
 import ./firmware { Firmware }
 import ./route { Leg, Part, Route }
 import ./source { Count }
 import ./verdict { Verdict }
 
-pub fn render(firmware: Firmware, routine: Size, deadline: Count, verdict: Verdict) -> Text {
+pub fn render(
+  firmware: Firmware,
+  routine: Size,
+  deadline: Count,
+  verdict: Verdict,
+  rate: Hertz? = none,
+) -> Text {
   claim result.starts_with(if verdict is :passes(_) { "PASS" } else { "FAIL" })
 
   name = firmware.functions[routine].name
   match verdict {
     :passes(timed) =>
-      "PASS: {name} meets its deadline\n" + details(firmware, routine, timed, deadline)
+      "PASS: {name} meets its deadline\n" + details(firmware, routine, timed, deadline, rate)
     :too_slow(timed) =>
-      "FAIL: {name} can miss its deadline\n" + details(firmware, routine, timed, deadline)
+      "FAIL: {name} can miss its deadline\n" + details(firmware, routine, timed, deadline, rate)
     :no_bound(obstacles) =>
       "FAIL: {name} has no bound\n" + obstacles.map(each => explain(firmware, each)).join("")
   }
 }
 
-fn details(firmware: Firmware, routine: Size, timed: Analysis, deadline: Count) -> Text {
+fn details(
+  firmware: Firmware,
+  routine: Size,
+  timed: Analysis,
+  deadline: Count,
+  rate: Hertz?,
+) -> Text {
   costliest = Route.of(firmware, routine, timed)
-  var text = summary(timed.bound, deadline)
+  var text = summary(timed.bound, deadline, rate)
   text.add("\nCostliest route\n")
   width = timed.bound.with_commas().size
   for part in costliest.parts { add_part(edit text, firmware, part, width) }
@@ -32,12 +45,21 @@ fn details(firmware: Firmware, routine: Size, timed: Analysis, deadline: Count) 
   text
 }
 
-fn summary(bound: Count, deadline: Count) -> Text {
-  rows = [("Bound", bound), ("Deadline", deadline), ("Margin", deadline - bound)]
-  unicode.format_table(
-    rows.map(((title, cycles)) => ["  {title}", cycles.with_commas(), "cycles"]),
-    [:left, :right],
-  )
+// No time is rounded in the routine's favor.
+fn summary(bound: Count, deadline: Count, rate: Hertz?) -> Text {
+  rows = [
+    summary_row("Bound", bound, rate, :ceiling),
+    summary_row("Deadline", deadline, rate, :floor),
+    summary_row("Margin", deadline - bound, rate, :floor),
+  ]
+
+  unicode.format_table(rows, [:left, :right, :left, :right])
+}
+
+fn summary_row(title: Str, cycles: Int, rate: Hertz?, rounding: Round) -> List<Text> {
+  var cells: List<Text> = ["  {title}", cycles.with_commas(), "cycles"]
+  if rate is some(hertz) { cells += [clock.microseconds(cycles, hertz, rounding), "us"] }
+  cells
 }
 
 fn add_part(edit text: Text, firmware: Firmware, part: Part, width: Size) {

@@ -41,6 +41,19 @@ test "the same on fixed samples" {
   for seed in 0..3000 { check_printed_sums(samples.draw(u64(seed)), 100) }
 }
 
+// Each time is the nearest tenth of a microsecond on the safe side of its cycles.
+test "the printed times never favor the routine" (bound: Count, deadline: Count, rate: Hertz) {
+  rows = summary(bound, deadline, rate).lines()
+  expect rows.size == 3 and rows.all(row => row.size == rows[0].size and row.ends_with("  us"))
+  for at, cycles in [bound, deadline, deadline - bound] {
+    [_, shown_cycles, "cycles", time, "us"] = words_in(rows[at]) else panic("a row has five words")
+    expect number(shown_cycles) == cycles and time.cut('.').1?.size == 1
+    tenths = i128.parse(time.replace(",", "").replace(".", ""))
+    excess = tenths * rate - i128(cycles) * 10_000_000
+    expect if at == 0 { 0 <= excess < rate } else { -rate < excess <= 0 }
+  }
+}
+
 fn printed(sample: Sample) -> Text {
   firmware = loaded(sample)
   render(firmware, sample.routine, 0, verdict.judge(firmware, sample.routine, 0))

@@ -1,0 +1,48 @@
+// Rates and times, as they're written on the command line, and the cycles that they stand for.
+//
+// The arithmetic is exact, and is rounded just once, so the unit can't change an answer. A time
+// that's below 2^63 cycles may be far above 2^63 microseconds, so it's done in big integers.
+import big { Integer, Nat }
+
+pub type Hertz = Int where it >= 1
+
+pub table Problem | message: Str {
+  bad_rate        | "--clock has to be a rate, such as 8MHz, 32.768kHz or 7372800Hz"
+  zero_rate       | "--clock can't be zero"
+  fractional_rate | "--clock has to be a whole number of hertz"
+  huge_rate       | "--clock has to be below 2^63 hertz"
+}
+
+const billion = 1_000_000_000
+
+pub fn parse_rate(text: Str) -> Hertz {
+  nanohertz = measure(text, "Hz", 1)
+    else measure(text, "kHz", 1000)
+    else measure(text, "MHz", 1_000_000)
+    else fail Problem.bad_rate
+  division = nanohertz.div_rem_floor(Integer.from_int(billion)) else never
+  if not division.remainder.is_zero() { fail Problem.fractional_rate }
+  hertz = division.quotient.to_int() else fail Problem.huge_rate
+  Hertz.of(hertz) else fail Problem.zero_rate
+}
+
+// If the text is a number and then this unit, returns the number's billionths times `scale`.
+fn measure(text: Str, unit: Str, scale: Int) -> Integer? {
+  (whole, fraction) = (try text.strip_suffix(unit)).cut('.')
+  units = (try Nat.parse_decimal(whole, max_digits: whole.size)).to_integer()
+  billionths = if fraction is some(digits) { try parse_fraction(digits) } else { 0 }
+  units.mul_int(billion).add_int(billionths).mul_int(scale)
+}
+
+// Returns the billionths that the digits after a point stand for.
+fn parse_fraction(digits: Str) -> Int? {
+  if digits.size > 9 { return none }
+  (try digits.parse_digits(10)) * 10.pow(9 - digits.size)
+}
+
+// The time that some cycles take, to one decimal place, as in "-1,234.5".
+pub fn microseconds(cycles: Int, rate: Hertz, rounding: Round) -> Text {
+  tenths = (i128(cycles) * 10_000_000).div_round(rate, rounding) else never
+  sign = if tenths < 0 { "-" } else { "" }
+  "{sign}{tenths.abs() / 10}.{tenths.abs() % 10}".with_commas()
+}
