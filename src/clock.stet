@@ -3,14 +3,20 @@
 // The arithmetic is exact, and is rounded just once, so the unit can't change an answer. A time
 // that's below 2^63 cycles may be far above 2^63 microseconds, so it's done in big integers.
 import big { Integer, Nat }
+import ./source { Count }
 
 pub type Hertz = Int where it >= 1
 
-pub table Problem | message: Str {
-  bad_rate        | "--clock has to be a rate, such as 8MHz, 32.768kHz or 7372800Hz"
-  zero_rate       | "--clock can't be zero"
-  fractional_rate | "--clock has to be a whole number of hertz"
-  huge_rate       | "--clock has to be below 2^63 hertz"
+pub table Problem    | message: Str {
+  bad_rate           | "--clock has to be a rate, such as 8MHz, 32.768kHz or 7372800Hz"
+  zero_rate          | "--clock can't be zero"
+  fractional_rate    | "--clock has to be a whole number of hertz"
+  huge_rate          | "--clock has to be below 2^63 hertz"
+  no_rate            | "--deadline is a time, so --clock is needed"
+  bad_cycles         | "--deadline has to be an integer"
+  bad_cycles_or_time | "--deadline has to be an integer, or a time such as 250us, 0.25ms or 1s"
+  negative_deadline  | "--deadline must be at least 0"
+  huge_deadline      | "--deadline is out of range"
 }
 
 const billion = 1_000_000_000
@@ -24,6 +30,29 @@ pub fn parse_rate(text: Str) -> Hertz {
   if not division.remainder.is_zero() { fail Problem.fractional_rate }
   hertz = division.quotient.to_int() else fail Problem.huge_rate
   Hertz.of(hertz) else fail Problem.zero_rate
+}
+
+// A time is rounded down, since a routine that takes the next whole cycle would miss it.
+pub fn parse_deadline(text: Str, rate: Hertz?) -> Count {
+  femtoseconds = measure(text, "us", 1)
+    else measure(text, "ms", 1000)
+    else measure(text, "s", 1_000_000)
+    else return parse_cycles(text, rate)
+  hertz = rate else fail Problem.no_rate
+  division =
+    femtoseconds.mul_int(hertz).div_rem_floor(Integer.from_int(1_000_000 * billion)) else never
+  division.quotient.to_int() else fail Problem.huge_deadline
+}
+
+fn parse_cycles(text: Str, rate: Hertz?) -> Count {
+  cycles = text.parse_int() catch e {
+    fail match e {
+      :malformed => if rate is none { Problem.bad_cycles } else { Problem.bad_cycles_or_time }
+      :too_large => Problem.huge_deadline
+    }
+  }
+
+  Count.of(cycles) else fail Problem.negative_deadline
 }
 
 // If the text is a number and then this unit, returns the number's billionths times `scale`.

@@ -1,4 +1,4 @@
-// longest-time FIRMWARE ROUTINE --costs FILE [--limits FILE] [--clock RATE] --deadline CYCLES
+// longest-time FIRMWARE ROUTINE --costs FILE [--limits FILE] [--clock RATE] --deadline CYCLES|TIME
 //
 // Exits with 0 if the routine passes, 1 if it doesn't, 2 if an input can't be read or has a
 // mistake, and 3 if the report couldn't be written.
@@ -12,7 +12,7 @@ import ./firmware { Firmware }
 import ./limits
 import ./meaning
 import ./report
-import ./source { Count, Mistake }
+import ./source { Mistake }
 import ./verdict
 
 // Bounds the cycles that a routine can take, and checks the bound against a deadline.
@@ -22,14 +22,15 @@ data Options {
   costs: cli.File,     // the cycles of each instruction
   limits: cli.File?,   // the most repeats of each loop
   clock: Text?,        // the processor's rate, as in 8MHz, 32.768kHz or 7372800Hz
-  deadline: Count,     // the most cycles that the routine may take
+  // the most that the routine may take: cycles, or with --clock 250us, 0.25ms or 1s
+  deadline: Text,
 }
 
 Options is cli.Cli {
   firmware as "FIRMWARE",
   routine as "ROUTINE",
   clock as "--clock RATE",
-  deadline as "--deadline CYCLES"
+  deadline as "--deadline CYCLES|TIME"
 }
 
 // Each case holds the message for the user.
@@ -75,12 +76,18 @@ fn load(options: Options, inputs: Inputs) -> Firmware {
   firmware
 }
 
+// The options give this deadline, in cycles.
+spec fn is_deadline(options: Options, cycles: Int) -> Bool {
+  rate = if options.clock is some(text) { meaning.hertz(text) } else { none }
+  meaning.deadline(options.deadline, rate) == cycles
+}
+
 // Prints the report, and returns whether the routine passes.
 fn run(options: Options) -> Bool {
   // It's true only if the routine was judged to pass, against the deadline that the user gave.
   claim if succeeds and result {
     any verdict.judge(_, _, deadline) returned judged {
-      deadline == options.deadline and judged is :passes(_)
+      is_deadline(options, deadline) and judged is :passes(_)
     }
   }
 
@@ -98,17 +105,20 @@ fn run(options: Options) -> Bool {
   }
 
   claim before report.render(_, _, deadline, shown, _) {
-    deadline == options.deadline and last verdict.judge returned judged and identical(judged, shown)
+    is_deadline(options, deadline)
+      and last verdict.judge returned judged
+      and identical(judged, shown)
   }
 
   rate = options.clock.map(text => clock.parse_rate(text)) catch e { fail misused(e) }
+  allowed = clock.parse_deadline(options.deadline, rate) catch e { fail misused(e) }
   inputs = read_inputs(options)
   firmware = load(options, inputs)
   routine = firmware.by_name.get(options.routine) else fail Failure.bad_input(
     "{options.firmware.text()}: there's no function '{options.routine}'"
   )
-  judged = verdict.judge(firmware, routine, options.deadline)
-  output = report.render(firmware, routine, options.deadline, judged, rate)
+  judged = verdict.judge(firmware, routine, allowed)
+  output = report.render(firmware, routine, allowed, judged, rate)
   io.with_stdout(print => print(output)) catch e {
     fail Failure.write_failed("the report is incomplete: {e.text()}")
   }

@@ -92,6 +92,104 @@ test "a bad clock is refused by name, even if there's no bound" with scenarios {
   })
 }
 
+// At 7,372,800 Hz, the bound of 1,924 cycles takes 260.959201388… us.
+test "a routine that misses a time by part of a cycle fails" with scenarios {
+  (time, exit_code) = each(("260.959201388us", 1), ("0.26095ms", 1), ("260.959201389us", 0))
+  with_example(() => {
+    expect check_towers_with("--clock 7372800Hz --deadline {time}").exit_code == exit_code
+  })
+}
+
+const copy_words = """
+  func tick
+        li   r1, 64
+  log:  call copy
+        ret
+  func copy
+  word: ld   r2, r3, 0
+        st   r2, r4, 0
+        addi r1, r1, -1
+        bne  r1, r0, word
+        ret
+  """
+
+const copy_words_details = """
+  Costliest route
+    One call of tick: 523 cycles
+        5  lines 2-3
+      514  inside copy
+        4  line 4, returning
+    One call of copy: 514 cycles
+      504  63 repeats of copy.word, at 8 each
+       10  lines 6-10, returning
+    One repeat of copy.word: 8 cycles
+        8  lines 6-9, jumping to word
+
+  Breakdown
+    Part       Runs  Own cycles  Total
+    tick          1           9      9
+    copy          1          10     10
+    copy.word    63           8    504
+    Bound                          523
+
+  """
+
+fn check_copy_words(options: Str) -> CommandResult {
+  write_file("asm", copy_words)
+  write_file("costs", "li 1\naddi 1\nld 2\nst 2\ncall 4\nret 4\nbne 1 3\n")
+  write_file("limits", "copy.word 63\n")
+  run_command("asm tick --costs costs --limits limits {options}")
+}
+
+fn expect_top(options: Str, exit_code: u8, top: Str) {
+  expect check_copy_words(options)
+    == CommandResult { exit_code, stdout: "{top}\n\n{copy_words_details}" }
+}
+
+test "with a clock, the deadline may be a time in any unit, or cycles" with scenarios {
+  with_example(() => {
+    expect_top("--clock 2MHz --deadline 300us", 0, """
+      PASS: tick meets its deadline
+        Bound     523  cycles  261.5  us
+        Deadline  600  cycles  300.0  us
+        Margin     77  cycles   38.5  us
+      """)
+    expect_top("--clock 2500kHz --deadline 0.2ms", 1, """
+      FAIL: tick can miss its deadline
+        Bound     523  cycles  209.2  us
+        Deadline  500  cycles  200.0  us
+        Margin    -23  cycles   -9.2  us
+      """)
+    expect_top("--clock 5000000Hz --deadline 0.0001046s", 0, """
+      PASS: tick meets its deadline
+        Bound     523  cycles  104.6  us
+        Deadline  523  cycles  104.6  us
+        Margin      0  cycles    0.0  us
+      """)
+    expect_top("--clock 0.1MHz --deadline 12000", 0, """
+      PASS: tick meets its deadline
+        Bound        523  cycles    5,230.0  us
+        Deadline  12,000  cycles  120,000.0  us
+        Margin    11,477  cycles  114,770.0  us
+      """)
+  })
+}
+
+test "a mistake in a time or a rate names its option" with scenarios {
+  (options, message) = each(
+    ("--deadline 250us", "--deadline is a time, so --clock is needed"),
+    ("--clock 7.3728kHz --deadline 1s", "--clock has to be a whole number of hertz"),
+    ("--clock 8MHz --deadline 2000000000000s", "--deadline is out of range"),
+    (
+      "--clock 8MHz --deadline 1ns",
+      "--deadline has to be an integer, or a time such as 250us, 0.25ms or 1s",
+    ),
+  )
+  with_example(() => {
+    expect check_copy_words(options) == refusal("{message} (see --help)")
+  })
+}
+
 test "loops without limits prevent a pass, whatever the deadline" with scenarios {
   with_example(() => {
     expect run_command("asm check_towers --costs costs --deadline {Int.max_value()}")

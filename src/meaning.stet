@@ -1,5 +1,5 @@
-// What the three input files say. The readers' claims are stated in these terms, so this file calls
-// none of their code.
+// What the three input files, the clock and the deadline say. The readers' claims are stated in
+// these terms, so this file calls none of their code.
 import ./costs { Cost }
 import ./firmware { Firmware, Flow, Function, Instruction }
 import ./limit_table { Limit, Place }
@@ -226,4 +226,41 @@ pub spec fn has_limits(firmware: Firmware, table: [(Int, [u8])]) -> Bool {
 // The firmware is what the three files say.
 pub spec fn is_reading(firmware: Firmware, assembly: [u8], costs: [u8], limits: [u8]) -> Bool {
   is_assembled(firmware, assembly, costs) and has_limits(firmware, entries(limits))
+}
+
+// The number before a unit, in billionths: digits, perhaps with a point and one to nine more.
+pub spec fn billionths(number: [u8]) -> Int? {
+  (whole, after_point) = number.cut('.')
+  fraction = after_point else "0"
+  if not is_digits(whole) or not is_digits(fraction) or fraction.size > 9 { return none }
+  value_of_digits(whole, 10) * 1_000_000_000
+    + value_of_digits(fraction, 10) * 10.power(9 - fraction.size)
+}
+
+spec fn is_digits(text: [u8]) -> Bool {
+  text.size > 0 and every c in text { '0' <= c <= '9' }
+}
+
+pub spec fn nanohertz(rate: [u8]) -> Int? {
+  if rate.ends_with("MHz") { return 1_000_000 * (try billionths(rate[..rate.size - 3])) }
+  if rate.ends_with("kHz") { return 1000 * (try billionths(rate[..rate.size - 3])) }
+  if rate.ends_with("Hz") { billionths(rate[..rate.size - 2]) } else { none }
+}
+
+pub spec fn femtoseconds(time: [u8]) -> Int? {
+  if time.ends_with("us") { return billionths(time[..time.size - 2]) }
+  if time.ends_with("ms") { return 1000 * (try billionths(time[..time.size - 2])) }
+  if time.ends_with("s") { 1_000_000 * (try billionths(time[..time.size - 1])) } else { none }
+}
+
+// It's none unless the rate is whole hertz.
+pub spec fn hertz(rate: [u8]) -> Int? {
+  exact = try nanohertz(rate)
+  if exact % 1_000_000_000 == 0 { exact / 1_000_000_000 } else { none }
+}
+
+// A bare number, or the whole cycles that fit in a time, at a rate in hertz.
+pub spec fn deadline(text: [u8], rate: Int?) -> Int? {
+  time = femtoseconds(text) else return parsed_int(text)
+  time * (try rate) / 1_000_000_000_000_000
 }

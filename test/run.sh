@@ -35,6 +35,9 @@ expect_text out 'FAIL: f can miss its deadline'
 expect_exit 1 "$PROGRAM" f.asm f --costs f.costs --deadline 35
 expect_text out 'line 2: the loop f.a has no limit'
 
+expect_exit 0 "$PROGRAM" f.asm f --costs f.costs --limits f.limits --clock 2MHz --deadline 17.5us
+expect_text out 'Deadline  35  cycles  17.5  us'
+
 expect_exit 2 "$PROGRAM" missing f --costs f.costs --deadline 35
 expect_text err 'no such file or folder'
 
@@ -45,3 +48,5 @@ fi
 
 expect_exit 0 "$PROGRAM" --help
 expect_text out usage
+expect_text out '8MHz, 32.768kHz or 7372800Hz'
+expect_text out '250us, 0.25ms or 1s'
