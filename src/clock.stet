@@ -3,6 +3,7 @@
 // The arithmetic is exact, and is rounded just once, so the unit can't change an answer. A time
 // that's below 2^63 cycles may be far above 2^63 microseconds, so it's done in big integers.
 import big { Integer, Nat }
+import ./meaning
 import ./source { Count }
 
 pub type Hertz = Int where it >= 1
@@ -22,6 +23,9 @@ pub table Problem    | message: Str {
 const billion = 1_000_000_000
 
 pub fn parse_rate(text: Str) -> Hertz {
+  claim succeeds == (meaning.hertz(text) is some(hertz) and 1 <= hertz <= Int.max_value())
+  claim if succeeds { meaning.hertz(text) == result }
+
   nanohertz = measure(text, "Hz", 1)
     else measure(text, "kHz", 1000)
     else measure(text, "MHz", 1_000_000)
@@ -34,6 +38,17 @@ pub fn parse_rate(text: Str) -> Hertz {
 
 // A time is rounded down, since a routine that takes the next whole cycle would miss it.
 pub fn parse_deadline(text: Str, rate: Hertz?) -> Count {
+  claim succeeds
+    == (meaning.deadline(text, rate) is some(cycles) and 0 <= cycles <= Int.max_value())
+  claim if succeeds { meaning.deadline(text, rate) == result }
+
+  // Cycles meet the deadline exactly when they take no longer than the time that was written.
+  claim if succeeds and meaning.femtoseconds(text) is some(time) {
+    rate is some(hertz) and every cycles: Count {
+      (cycles <= result) == (cycles * 1_000_000_000_000_000 <= time * hertz)
+    }
+  }
+
   femtoseconds = measure(text, "us", 1)
     else measure(text, "ms", 1000)
     else measure(text, "s", 1_000_000)
@@ -57,6 +72,13 @@ fn parse_cycles(text: Str, rate: Hertz?) -> Count {
 
 // If the text is a number and then this unit, returns the number's billionths times `scale`.
 fn measure(text: Str, unit: Str, scale: Int) -> Integer? {
+  claim if text.ends_with(unit)
+      and meaning.billionths(text.bytes[..text.size - unit.size]) is some(number) {
+    result is some(scaled) and scaled.value() == number * scale
+  } else {
+    result is none
+  }
+
   (whole, fraction) = (try text.strip_suffix(unit)).cut('.')
   units = (try Nat.parse_decimal(whole, max_digits: whole.size)).to_integer()
   billionths = if fraction is some(digits) { try parse_fraction(digits) } else { 0 }
@@ -74,4 +96,15 @@ pub fn microseconds(cycles: Int, rate: Hertz, rounding: Round) -> Text {
   tenths = (i128(cycles) * 10_000_000).div_round(rate, rounding) else never
   sign = if tenths < 0 { "-" } else { "" }
   "{sign}{tenths.abs() / 10}.{tenths.abs() % 10}".with_commas()
+}
+
+// Neither a time's unit nor a rate's changes the cycles, or whether they're refused.
+pub proof fn units_agree(time: [u8], same_time: [u8], rate: [u8], same_rate: [u8]) {
+  require meaning.femtoseconds(time) is not none
+  require meaning.femtoseconds(time) == meaning.femtoseconds(same_time)
+  require meaning.nanohertz(rate) == meaning.nanohertz(same_rate)
+
+  claim meaning.hertz(rate) == meaning.hertz(same_rate)
+  claim meaning.deadline(time, meaning.hertz(rate))
+    == meaning.deadline(same_time, meaning.hertz(same_rate))
 }
