@@ -110,3 +110,11 @@ awk -v n=$n 'BEGIN {
   printf "f%d.x 9\nf%d.x 1\n", n, n > "long.limits"
 }' > long.asm
 expect_no_margin long $(((n - 1) * 9 + 3 + 1 + 5)) f1
+
+# A rate and a time with 100,000 digits, which is near the most that an argument can have.
+zeros=$(printf '%0100000d' 0)
+printf 'func f0\nret\n' > digits.asm
+"$PROGRAM" digits.asm f0 --costs costs --clock "${zeros}1MHz" --deadline "${zeros}5us" > digits.out
+grep -q '^  Margin  *0  cycles  0.0  us$' digits.out
+"$PROGRAM" digits.asm f0 --costs costs --clock 1Hz --deadline "1${zeros}us" 2> digits.err && exit 1
+grep -q -- '--deadline is out of range' digits.err
