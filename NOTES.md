@@ -26,12 +26,13 @@
   in `+5`, but a time or a rate may not.
 - A row's microseconds come from its cycles, so the deadline's may be less than the time that was
   given. A late routine's margin is always negative, in microseconds too.
-- If a repeat or a path takes 2^63 cycles or more, the routine has no bound, even where a limit rules
-  that path out, as it does one more pass through the body of a loop that has used up its repeats.
+- If a repeat or a path takes 2^63 cycles or more, the routine has no bound, even where a limit
+  rules that path out, as it does one more pass through the body of a loop that has used up its
+  repeats.
 - Files are UTF-8, and lines end with LF or CR LF. A carriage return with more text after it on its
   line is a mistake, even in a comment.
-- Loops and recursion that the routine can't reach don't matter, but the whole of each file has to be
-  well formed.
+- Loops and recursion that the routine can't reach don't matter, but the whole of each file has to
+  be well formed.
 - A limit on a label where no loop starts prevents a bound if the label is inside a loop, and
   otherwise has no effect. One on a label that doesn't exist is a mistake, and so is a second limit
   for the same calls and instruction, by whichever labels.
@@ -39,11 +40,13 @@
   if a `>` lacks a name or a space on either side.
 - The rules on which label may carry a limit hold wherever that limit applies. Naming a call in a
   chain doesn't limit its label, and limiting a call's label doesn't name the call.
-- A limit that loses to a longer chain still has to be on the loop's own label. If the winner is, and
-  a loser is on another label of that instruction, "no loop starts at" the loser's. That isn't listed
-  beside a winner on the wrong label, two loops at that instruction, or no way out of its loop.
-- A chain that the routine doesn't go through whole may change the report's words. It names the calls
-  that it begins with, it may choose a call's label, and its loop "has limits for other calls".
+- A limit that loses to a longer chain still has to be on the loop's own label. If the winner is,
+  and a loser is on another label of that instruction, "no loop starts at" the loser's. That isn't
+  listed beside a winner on the wrong label, two loops at that instruction, or no way out of its
+  loop.
+- A chain that the routine doesn't go through whole may change the report's words. It names the
+  calls that it begins with, it may choose a call's label, and its loop "has limits for other
+  calls".
 - The order of the table's lines changes no bound. A call with several labels goes by the first that
   the table's chains use for it, from the top and from the left.
 - Parts are ordered as if each named call had a function of its own.

@@ -47,6 +47,28 @@ There's no bound if the routine can reach any of these:
 - two loops whose labels are on one instruction
 - a limit inside a loop, on a label where no loop starts, even if it loses to a longer chain
 
+## A deadline as a time
+Give the processor's rate with `--clock`, as in `8MHz`, `32.768kHz` or `7372800Hz`. Then
+`--deadline` may be a time, as in `250us`, `0.25ms` or `1s`, and a bare number still means cycles.
+
+    tmp/longest-time example/pivot.asm check_towers --clock 8MHz --deadline 250us \
+      --costs example/pivot.costs --limits example/pivot.limits
+
+```
+PASS: check_towers meets its deadline
+  Bound     1,924  cycles  240.5  us
+  Deadline  2,000  cycles  250.0  us
+  Margin       76  cycles    9.5  us
+```
+
+Those six units are spelled just so, with no space. Before one come digits, perhaps with a point and
+one to nine more. A rate has to be whole hertz and above zero, and both the hertz and the deadline's
+cycles have to be below 2^63.
+
+**Nothing is rounded in the routine's favor.** A time is rounded down to whole cycles. In
+microseconds, the bound is rounded up, and the deadline and the margin down. So the same cycles can
+show as 261.0 for the bound and 260.9 for the deadline. It's the cycles that decide.
+
 ## The inputs
 Each file has one entry on a line, and `;` starts a comment.
 
@@ -124,12 +146,15 @@ instruction are one loop, and their limit counts both.
   the table gives its mnemonic. Each jump, branch and call leads to what it names, and for each
   chain of calls, or none, each instruction has just the limit that's written for that chain and one
   of its labels. The routine is the one that you named.
-- A routine that has a bound is judged to pass exactly when the bound meets the deadline.
+- A routine that has a bound is judged to pass exactly when the bound meets the deadline. If that's
+  a time, it means that the bound's cycles take no longer, at the clock's rate and with no rounding.
+- A rate or a deadline is accepted exactly when it's well formed and in range, and a time needs a
+  rate. The hertz and the cycles are the same in whichever units they're written.
 - The printed report begins with PASS for a pass, and otherwise with FAIL. Once the command line
   has been read as options, and not as `--help` or a mistake, the exit code is 0 only for a pass.
 
 These proofs begin at the files' bytes and the parsed options, and end at that first word. They
-don't say that a good input is accepted, or cover the rest of the report.
+don't say that a good file is accepted, or cover the rest of the report, such as its microseconds.
 
 **Checked on every run.** The breakdown's runs times its own cycles add up to the bound.
 
@@ -150,7 +175,8 @@ Thousands of them have chains.
 - A limit on another label of a loop's instruction prevents a bound, whether it wins or loses.
 
 So are the command line, which file each option reads, the other exit codes, the order of the parts,
-and that a mistake is refused with its line, such as a chain that names the wrong call.
+the printed microseconds, and that a mistake is refused with its line or its option, such as a chain
+that names the wrong call.
 
 A million instructions take up to a second and a half, and 200 to 550 MB. The time grows with the
 number of instructions, and with the number of loops that each jump leaves at once. A function is

@@ -22,8 +22,7 @@ data Options {
   costs: cli.File,     // the cycles of each instruction
   limits: cli.File?,   // the most repeats of each loop
   clock: Text?,        // the processor's rate, as in 8MHz, 32.768kHz or 7372800Hz
-  // the most that the routine may take: cycles, or with --clock 250us, 0.25ms or 1s
-  deadline: Text,
+  deadline: Text,      // cycles, or with --clock a time, as in 250us, 0.25ms or 1s
 }
 
 Options is cli.Cli {
