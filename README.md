@@ -127,34 +127,31 @@ the route may take branches that no data would.
 ## How sure it is
 **Checked on every run, by a check that's proved.** The analysis itself isn't proved. A small check
 (src/certificate.stet) confirms its answer, and if that ever fails the program panics and gives no
-verdict. It's proved, against the definition of a path in src/runs.stet, that once the check
-accepts:
-- No path from the routine's start to its return that respects the limits that apply to it costs
-  more than the bound, including its calls.
-- No path can repeat a loop that has no limit for the calls that led to it, so even one call that's
-  left without a limit prevents a pass.
+verdict. Once it accepts, these are proved, for paths as src/runs.stet defines them:
+- No path that keeps to its limits costs more than the bound, from the routine's start to its
+  return, including its calls.
+- Each loop that the routine can reach has a limit, for every call that leads to it.
+- The limit that applies is the one with the longest chain that matches those calls. So a limit for
+  one call never applies to another.
 
-That definition keeps every call from the routine down, and the limit that applies is the one for
-the longest chain that those calls end with. So a limit for one call never applies to another.
-
-To the proof, a loop is an instruction that a path comes back to. So two loops that start at one
-instruction are one loop, and their limit counts both.
+To the proof, a loop is an instruction that a path comes back to, which may not be what you meant:
+- Two loops that start at one instruction are one loop, with one limit for both. So an outer loop
+  that's entered at an inner loop's label can pass with no limit of its own.
+- A limit on a label that's outside every loop does nothing, and there's no warning.
 
 **Proved.**
-- The firmware that's checked is what the three files say, by the definitions in src/meaning.stet.
-  If the files are accepted, each statement is one instruction, with its own line and the cost that
-  the table gives its mnemonic. Each jump, branch and call leads to what it names, and for each
-  chain of calls, or none, each instruction has just the limit that's written for that chain and one
-  of its labels. The routine is the one that you named.
-- A routine that has a bound is judged to pass exactly when the bound meets the deadline. If that's
-  a time, it means that the bound's cycles take no longer, at the clock's rate and with no rounding.
-- A rate or a deadline is accepted exactly when it's well formed and in range, and a time needs a
-  rate. The hertz and the cycles are the same in whichever units they're written.
-- The printed report begins with PASS for a pass, and otherwise with FAIL. Once the command line
-  has been read as options, and not as `--help` or a mistake, the exit code is 0 only for a pass.
+- What's timed is the routine that you named, as the three files describe it (src/meaning.stet).
+  Each instruction has its own line and the table's cost. Each jump, branch and call leads to what
+  it names. Each limit is kept for just the instruction and the calls that it names.
+- A routine that has a bound passes exactly when the bound meets the deadline. If that's a time, it
+  means that the bound's cycles take no longer, at the clock's rate and with no rounding.
+- A rate or a deadline that's well formed and in range is read exactly, and is the same in whichever
+  unit it's written. Their readers refuse anything else, and a time without a rate.
+- The report begins with PASS for a pass, and otherwise with FAIL. Once the options are read, the
+  exit code is 0 only for a pass. `--help` exits with 0 too.
 
-These proofs begin at the files' bytes and the parsed options, and end at that first word. They
-don't say that a good file is accepted, or cover the rest of the report, such as its microseconds.
+These proofs begin at the files' bytes and the parsed options, and end at the report's first word.
+They don't cover the printed numbers, or say that a good file is accepted and a bad one refused.
 
 **Checked on every run.** The breakdown's runs times its own cycles add up to the bound.
 
@@ -167,16 +164,16 @@ Thousands of them have chains.
   printed breakdown counts that path. The test follows the report's text, line by line, through the
   firmware.
 - Each call has the right name, and just the calls that lack a limit are listed.
-- A loop that has no way out prevents a pass even if it has a limit. The proved bound only covers
-  paths that return.
+- Recursion prevents a pass, and so does a loop that has no way out, even if it has a limit. The
+  proved bound only covers paths that return.
 - Two loops whose labels are on one instruction are refused, unless every way back names the same
   label. A loop never takes another label's limit, and a limit inside a loop is never ignored. These
   are also tried on nested loops whose cycles are known as they're written (src/nested_loops.tests).
 - A limit on another label of a loop's instruction prevents a bound, whether it wins or loses.
 
-So are the command line, which file each option reads, the other exit codes, the order of the parts,
-the printed microseconds, and that a mistake is refused with its line or its option, such as a chain
-that names the wrong call.
+Also only tested are the command line, which file each option reads, the other exit codes, the order
+of the parts, the printed microseconds, and that a mistake is refused with its line or its option,
+such as a chain that names the wrong call.
 
 A million instructions take up to a second and a half, and 200 to 550 MB. The time grows with the
 number of instructions, and with the number of loops that each jump leaves at once. A function is
