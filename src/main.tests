@@ -283,6 +283,128 @@ test "a limit inside a loop isn't dropped without a word" with scenarios {
   })
 }
 
+const two_copies = """
+  func tick
+  status: call copy
+  log:    call copy
+          ret
+  func copy
+  start:  li   r5, 0
+  word:   ld   r2, r3, 0
+  put:    st   r2, r4, 0
+          addi r1, r1, -1
+          bne  r1, r0, word
+  done:   ret
+  spare:  ret
+  func idle
+  rest:   ret
+  """
+
+fn check_two_copies(limit_lines: Str, routine: Str = "tick") -> CommandResult {
+  write_file("asm", two_copies)
+  write_file("limits", limit_lines)
+  run_command("asm {routine} --costs costs --limits limits --deadline 200")
+}
+
+test "a limit outside every loop prevents a bound, and is listed with its line" with scenarios {
+  at_start = "  line 6: no loop starts at copy.start, so its limit can't apply\n"
+  at_done = "  line 11: no loop starts at copy.done, so its limit can't apply\n"
+  (limit_lines, reasons) = each(
+    ("copy.word 1\ntick.log > copy.start 63", at_start),
+    ("copy.word 1\ntick.log > copy.done 63", at_done),
+    (
+      "copy.word 1\ntick.log 63",
+      "  line 3: no loop starts at tick.log, so its limit can't apply\n",
+    ),
+    ("tick.log > copy.done 63", "  line 7: the loop copy.word has no limit\n" + at_done),
+    ("copy.done 9\ncopy.word 63\ntick.status > copy.word 1\ntick.log > copy.word 7", at_done),
+    (
+      "copy.word 1\ntick.log > copy.put 63\ntick.status > copy.start 3",
+      at_start
+        + "  line 8: no loop starts at copy.put, so its limit can't apply; "
+        + "the one for copy.word has to count every way back\n",
+    ),
+  )
+  with_example(() => {
+    expect check_two_copies(limit_lines)
+      == CommandResult { exit_code: 1, stdout: "FAIL: tick has no bound\n{reasons}" }
+  })
+}
+
+test "a limit does nothing if the routine doesn't go through its whole chain" with scenarios {
+  with_example(() => {
+    expect check_two_copies("copy.word 1\ntick.log > copy.start 63\ntick.status 3", "copy")
+      == CommandResult {
+        stdout: """
+          PASS: copy meets its deadline
+            Bound      19  cycles
+            Deadline  200  cycles
+            Margin    181  cycles
+
+          Costliest route
+            One call of copy: 19 cycles
+               1  line 6
+               8  1 repeat of copy.word, at 8 each
+              10  lines 7-11, returning
+            One repeat of copy.word: 8 cycles
+               8  lines 7-10, jumping to word
+
+          Breakdown
+            Part       Runs  Own cycles  Total
+            copy          1          11     11
+            copy.word     1           8      8
+            Bound                           19
+
+          """,
+      }
+  })
+}
+
+test "a limit does nothing if the routine can't reach its instruction" with scenarios {
+  with_example(() => {
+    expect check_two_copies("copy.word 1\ntick.log > copy.word 63\ncopy.spare 5\nidle.rest 5")
+      == CommandResult {
+        exit_code: 1,
+        stdout: """
+          FAIL: tick can miss its deadline
+            Bound      546  cycles
+            Deadline   200  cycles
+            Margin    -346  cycles
+
+          Costliest route
+            One call of tick: 546 cycles
+                4  line 2
+               19  inside copy
+                4  line 3
+              515  inside tick.log > copy
+                4  line 4, returning
+            One call of tick.log > copy: 515 cycles
+                1  line 6
+              504  63 repeats of tick.log > copy.word, at 8 each
+               10  lines 7-11, returning
+            One repeat of tick.log > copy.word: 8 cycles
+                8  lines 7-10, jumping to word
+            One call of copy: 19 cycles
+                1  line 6
+                8  1 repeat of copy.word, at 8 each
+               10  lines 7-11, returning
+            One repeat of copy.word: 8 cycles
+                8  lines 7-10, jumping to word
+
+          Breakdown
+            Part                  Runs  Own cycles  Total
+            tick                     1          12     12
+            tick.log > copy          1          11     11
+            tick.log > copy.word    63           8    504
+            copy                     1          11     11
+            copy.word                1           8      8
+            Bound                                     546
+
+          """,
+      }
+  })
+}
+
 fn run_sample(sample: Sample, deadline: Int) -> CommandResult {
   write_file("asm", sample.firmware_text)
   write_file("costs", sample.costs_text)
