@@ -130,15 +130,17 @@ pub fn has_good_loops(steps: [Step]) -> Bool {
     and cycles_are_limited(steps, [0])
     and not has_shared_head(steps)
     and loop_labels(steps).all((head, label) => steps[head].limit_label == label)
-    and not within_loops(steps).any(at => steps[at].limit is not none)
+    and not non_heads(steps).any(at => steps[at].limit is not none)
 }
 
-// The instructions that a path can pass more than once, though no loop starts there.
-pub fn within_loops(steps: [Step]) -> Set<Int> {
+// The instructions that a path can reach, and where no loop starts.
+pub fn non_heads(steps: [Step]) -> Set<Int> {
   heads = loop_labels(steps)
-  reachable(steps, 0).filter(at => {
-    not heads.has(at) and moves(steps, at).any(((to, _)) => reachable(steps, to).has(at))
-  })
+  reachable(steps, 0).filter(at => not heads.has(at))
+}
+
+pub fn is_in_loop(steps: [Step], at: Int) -> Bool {
+  moves(steps, at).any(((to, _)) => reachable(steps, to).has(at))
 }
 
 // Whenever a path comes back to an instruction, that one has a limit and is the only way in.
@@ -187,6 +189,12 @@ pub fn ways_to(sample: Sample, target: Int, function: Int, calls: Calls = []) ->
   }
 
   ways
+}
+
+// Whether the routine can reach a label, by calls that end with this chain.
+pub fn reaches(sample: Sample, chain: [Name], name: Name) -> Bool {
+  reachable(sample.functions[name.function].steps, 0).has(name.at)
+    and ways_to(sample, name.function, sample.routine).any(calls => ends_with(calls, chain))
 }
 
 // Paths come back to an instruction that has several labels, and not all by the same one.

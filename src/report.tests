@@ -1,7 +1,7 @@
 import ./helpers { loaded }
 import ./model
 import ./printed_route { number, words_in }
-import ./samples { Name, Sample }
+import ./samples { ChainedLimit, Name, Sample }
 
 // Reads the numbers back from the text, as a person who checks the report would.
 fn check_printed_sums(sample: Sample, deadline: Count) {
@@ -179,6 +179,64 @@ test "a plain limit on another label of a loop's instruction prevents a bound, w
   }
 
   expect only_lost > 50
+}
+
+type Fate = unreached | used | refused_in_loop | refused_outside
+
+// Adds one limit to a sample that has a bound, and checks what the report makes of it.
+fn fate_of_limit(sample: Sample, calls: [Name], target: Name) -> Fate {
+  changed = if calls.is_empty() {
+    sample.with_limit(target)
+  } else {
+    sample.with_chained(ChainedLimit { calls, target, repeats: 1 })
+  }
+
+  text = printed(changed)
+  if not model.reaches(sample, calls, target) {
+    expect text.cut_text("\n\n").0 == printed(sample).cut_text("\n\n").0
+    return :unreached
+  }
+
+  // The only labels that may have a limit are those that the report asks for, if it's given none.
+  listing = sample.functions[target.function]
+  name = "{listing.name}.{target.label}"
+  if printed(Sample { ..sample, limits_text: "" }).contains("the loop {name} has no limit\n") {
+    printed_route.check(changed, text, model.longest(changed, changed.routine))
+    return :used
+  }
+
+  [top, reason, ..] = text.lines() else panic("a report has several lines")
+  expect top.ends_with(" has no bound")
+  line = "  line {listing.steps[target.at].line}: "
+  if model.is_in_loop(listing.steps, target.at) {
+    expect reason.starts_with(line) and reason.replace(",", " ").contains(" {name} ")
+    return :refused_in_loop
+  }
+
+  expect text == "{top}\n{line}no loop starts at {name}, so its limit can't apply\n"
+  :refused_outside
+}
+
+// Tries every label, with a plain limit and with one for each labeled call of its function.
+test "a limit on any label that the routine reaches is used or refused, and never dropped" {
+  set_time_limit(120s)
+  var plain = List<Fate>(), chained = List<Fate>()
+  for seed in 0..300 {
+    sample = samples.draw(u64(seed), has_chains: true)
+    if not model.has_bound(sample, sample.routine) { continue }
+    labels = sample.labels()
+    for target in labels {
+      plain.push(fate_of_limit(sample, [], target))
+      for call in labels {
+        if sample.functions[call.function].steps[call.at].op != :call(target.function) { continue }
+        chained.push(fate_of_limit(sample, [call], target))
+      }
+    }
+  }
+
+  for fate in Fate.all {
+    expect plain.count(each => each == fate) > 100 and chained.count(each => each == fate) > 100
+  }
 }
 
 // Slows each sample until its bound is just over 2^63, and then until it's just under.

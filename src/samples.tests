@@ -28,6 +28,8 @@ pub data Name { function: Int, at: Int, label: Text }
 // A limit that begins with one call or more. A Step has only its plain limit.
 pub data ChainedLimit { calls: List<Name>, target: Name, repeats: Int }
 
+fn ChainedLimit.places(self) -> List<(Int, Int)> { model.places(@calls + [@target]) }
+
 pub data Sample {
   functions: List<Listing>,
   routine: Int,
@@ -139,6 +141,20 @@ pub fn Sample.with_limit(self, name: Name) -> Sample {
   Sample { ..self, functions, limits_text }
 }
 
+// The same, but with this limit, in place of any for the same calls and instruction.
+pub fn Sample.with_chained(self, limit: ChainedLimit) -> Sample {
+  var rng = random.new(0)
+  chained = @chained.filter(other => other.places() != limit.places()) + [limit]
+  limits_text = write_limits(edit rng, @functions, chained)
+  Sample { ..self, chained, limits_text }
+}
+
+pub fn Sample.labels(self) -> List<Name> {
+  var found = List<Name>()
+  for function, listing in @functions { found += names_in(function, listing.steps) }
+  found
+}
+
 // The same firmware on a processor that's `factor` times as slow.
 pub fn Sample.slowed(self, factor: Int) -> Sample {
   var functions = copy @functions, prices = copy @prices, rng = random.new(0)
@@ -190,13 +206,13 @@ fn draw_labels(edit rng: random.Rng, edit steps: List<Step>) {
 }
 
 // Puts limits on the labels, whether or not a loop starts there. A loop's is usually on its own
-// label, and there's seldom one within a loop, since either fault prevents a bound.
+// label, and there's seldom one on other code that's reached, since either fault prevents a bound.
 fn draw_limits(edit rng: random.Rng, edit steps: List<Step>) {
   loop_labels = model.loop_labels(steps)
-  within_loops = model.within_loops(steps)
+  non_heads = model.non_heads(steps)
   for at, edit step in steps {
     if step.labels.is_empty() or rng.below(30) == 0 { continue }
-    if within_loops.has(at) and rng.below(20) > 0 { continue }
+    if non_heads.has(at) and rng.below(20) > 0 { continue }
     step.limit = rng.below(4)
     step.limit_label = if loop_labels.get(at) is some(label) and rng.below(5) > 0 {
       label
@@ -225,9 +241,7 @@ fn draw_chains(edit rng: random.Rng, functions: [Listing]) -> List<ChainedLimit>
     targets = names_in(function, functions[function].steps)
       .filter(name => is_careless or loop_labels.get(name.at) == name.label)
     target = rng.choice(targets) else continue
-    is_second = chained.any(
-      other => model.places(other.calls + [other.target]) == model.places(calls + [target])
-    )
+    is_second = chained.any(other => other.places() == model.places(calls + [target]))
     if calls.is_empty() or is_second { continue }
     chained.push(ChainedLimit { calls, target, repeats: rng.below(5) })
   }
