@@ -184,6 +184,33 @@ pub spec fn meets_unlimited_loop(
   }
 }
 
+// Some path comes back to this instruction, and so repeats a loop that starts there.
+pub spec fn starts_loop(functions: [Function], function: Int, at: Int) -> Bool {
+  any run: Run {
+    is_run(functions, function, run)
+      and trail_of(run) is :visit(_, last, repeats)
+      and last == at
+      and repeats > 0
+  }
+}
+
+// At some point the run reaches an instruction that has a limit and starts no loop, here or in a
+// call.
+pub spec fn meets_stray_limit(firmware: Firmware, calls: [Place], function: Int, run: Run) -> Bool {
+  if trail_of(run) is :visit(_, at, _)
+      and limit_at(firmware, calls, function, at) is not none
+      and not starts_loop(firmware.functions, function, at) {
+    return true
+  }
+
+  match run {
+    :start => false
+    :step(before, _, _) | :ret(before, _) => meets_stray_limit(firmware, calls, function, before)
+    :call(before, _, callee, inside) => meets_stray_limit(firmware, calls, function, before)
+      or meets_stray_limit(firmware, with_call(firmware, calls, function, before), callee, inside)
+  }
+}
+
 // No path from the routine's start to its return that respects the limits costs more than `cycles`.
 pub spec fn takes_at_most(firmware: Firmware, routine: Int, cycles: Int) -> Bool {
   every run: Run {
@@ -200,6 +227,15 @@ pub spec fn has_every_limit(firmware: Firmware, routine: Int) -> Bool {
   every run: Run {
     if is_run(firmware.functions, routine, run) {
       not meets_unlimited_loop(firmware, [], routine, run)
+    }
+  }
+}
+
+// Wherever a path meets a limit, a loop starts. So no limit that applies is left unused.
+pub spec fn has_no_stray_limit(firmware: Firmware, routine: Int) -> Bool {
+  every run: Run {
+    if is_run(firmware.functions, routine, run) {
+      not meets_stray_limit(firmware, [], routine, run)
     }
   }
 }
@@ -272,4 +308,17 @@ pub proof fn a_call_has_its_own_limit(firmware: Firmware) {
   prove if own?.repeats == 1 { respects_limits(firmware, [], 0, whole) }
   prove if own is none and plain is none { meets_unlimited_loop(firmware, [call], 1, inside) }
   prove if own is none and plain is none { meets_unlimited_loop(firmware, [], 0, called) }
+}
+
+// A function that's just `ret` has no loop, so a limit on it is a stray one.
+pub proof fn a_limit_needs_a_loop(firmware: Firmware) {
+  spec functions = firmware.functions
+
+  require functions.size == 1 and functions[0].code.size == 1 and functions[0].code[0].flow == :ret
+  require firmware.limits.written([], Place { function: 0, at: 0 }) is not none
+
+  claim not has_no_stray_limit(firmware, 0)
+
+  prove not starts_loop(functions, 0, 0)
+  prove is_run(functions, 0, :start) and meets_stray_limit(firmware, [], 0, :start)
 }

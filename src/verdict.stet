@@ -22,6 +22,9 @@ pub fn judge(firmware: Firmware, routine: Size, deadline: Count) -> Verdict {
   claim if result is :passes(_) { runs.has_every_limit(firmware, routine) }
   claim if result is :passes(_) { runs.takes_at_most(firmware, routine, deadline) }
 
+  // A routine has no bound while a limit applies to code that it reaches, and no loop starts there.
+  claim if result is :passes(_) | :too_slow(_) { runs.has_no_stray_limit(firmware, routine) }
+
   timed = analysis.analyze(firmware, routine) catch NoBound { obstacles } {
     return :no_bound(obstacles)
   }
