@@ -1,11 +1,7 @@
 # Notes
 
 ## Open questions
-- **Which way is a time rounded?** The ticket for `--clock` doesn't say. Here it's never in the
-  routine's favor, since the nearest value could break rules 1 and 3. A deadline is rounded down to
-  whole cycles. In microseconds, the bound is rounded up, and the deadline and the margin down. So
-  the margin can be 0.1 more than the other two rows suggest, and a pass with almost no margin can
-  show a bound that's 0.1 above its deadline. The cycles are exact, and they decide.
+None.
 
 ## What must always hold
 1. No path that respects the limits that apply to it costs more than the reported bound.
@@ -16,6 +12,8 @@
 6. A mistake in an input is refused with its line, and is never guessed at.
 7. A limit for one call never applies to another.
 8. A time or a rate gives the same answer in whichever unit it's written.
+9. A routine never passes while a limit that applies to code that it reaches is on a label where no
+   loop starts.
 
 ## Other rules
 - A bound that equals the deadline passes. The bound includes the routine's own `ret`, but not the
@@ -25,7 +23,8 @@
 - A time that's less than one cycle is a deadline of 0. A bare number of cycles may have a sign, as
   in `+5`, but a time or a rate may not.
 - A row's microseconds come from its cycles, so the deadline's may be less than the time that was
-  given. A late routine's margin is always negative, in microseconds too.
+  given. A late routine's margin is always negative, in microseconds too. The margin can be 0.1 more
+  than the other two rows suggest.
 - If a repeat or a path takes 2^63 cycles or more, the routine has no bound, even where a limit
   rules that path out, as it does one more pass through the body of a loop that has used up its
   repeats.
@@ -33,9 +32,10 @@
   line is a mistake, even in a comment.
 - Loops and recursion that the routine can't reach don't matter, but the whole of each file has to
   be well formed.
-- A limit on a label where no loop starts prevents a bound if the label is inside a loop, and
-  otherwise has no effect. One on a label that doesn't exist is a mistake, and so is a second limit
-  for the same calls and instruction, by whichever labels.
+- At an instruction where no loop starts, only the limit that wins for each call is listed, and each
+  label once. Inside a loop, the line also names that loop.
+- A limit on a label that doesn't exist is a mistake, and so is a second limit for the same calls
+  and instruction, by whichever labels.
 - In a chain, it's a mistake if a name before `>` isn't on a `call` of the next name's function, or
   if a `>` lacks a name or a space on either side.
 - The rules on which label may carry a limit hold wherever that limit applies. Naming a call in a
@@ -64,5 +64,6 @@
   differs from any jump. A `nop` between the labels separates the loops, if the outer one is
   entered at its own label.
 - A loop that can't be left, such as `halt: jmp halt`, prevents a pass even if it has a limit.
-- A function's other loops aren't listed while one of its loops has more than one way in.
+- A function's other loops and its misplaced limits aren't listed while one of its loops has more
+  than one way in.
 - If several routes tie, one is shown, and it's the same one each time.

@@ -45,7 +45,7 @@ There's no bound if the routine can reach any of these:
 - recursion
 - a loop that has no way out, more than one way in, or no limit for some call that reaches it
 - two loops whose labels are on one instruction
-- a limit inside a loop, on a label where no loop starts, even if it loses to a longer chain
+- a limit on a label where no loop starts, inside a loop or not, even if it loses to a longer chain
 
 ## A deadline as a time
 Give the processor's rate with `--clock`, as in `8MHz`, `32.768kHz` or `7372800Hz`. Then
@@ -134,10 +134,9 @@ verdict. Once it accepts, these are proved, for paths as src/runs.stet defines t
 - The limit that applies is the one with the longest chain that matches those calls. So a limit for
   one call never applies to another.
 
-To the proof, a loop is an instruction that a path comes back to, which may not be what you meant:
-- Two loops that start at one instruction are one loop, with one limit for both. So an outer loop
-  that's entered at an inner loop's label can pass with no limit of its own.
-- A limit on a label that's outside every loop does nothing, and there's no warning.
+To the proof, a loop is an instruction that a path comes back to, which may not be what you meant.
+Two loops that start at one instruction are one loop, with one limit for both. So an outer loop
+that's entered at an inner loop's label can pass with no limit of its own.
 
 **Proved.**
 - What's timed is the routine that you named, as the three files describe it (src/meaning.stet).

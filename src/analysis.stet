@@ -67,7 +67,7 @@ pub fn analyze(firmware: Firmware, routine: Size) -> Analysis {
       continue
     }
 
-    for obstacle in obstacles_in_loops(firmware, context, graph, nest) {
+    for obstacle in obstacles_in(firmware, context, graph, nest) {
       if function != routine and is_limited_for_others(firmware, obstacle) {
         uncovered.get_or_insert(position, []).push(obstacle)
       } else {
@@ -162,31 +162,15 @@ fn Reached.of(firmware: Firmware, take context: Context) -> Reached {
   Reached { graph: Graph.of(firmware.functions[context.function].code), context }
 }
 
-fn obstacles_in_loops(
-  firmware: Firmware,
-  context: Context,
-  graph: Graph,
-  nest: Nest,
-) -> List<Obstacle> {
+fn obstacles_in(firmware: Firmware, context: Context, graph: Graph, nest: Nest) -> List<Obstacle> {
   function = context.function
   code = firmware.functions[function].code
   can_return = graph.can_return(code)
-  var obstacles = List<Obstacle>()
+  outside_loops = graph.order.filter(at => nest.enclosing[at] is none)
+  var obstacles = stray_limits(firmware, context, graph, outside_loops, "")
   for Loop { head, members } in nest.loops {
     label = loop_label(code, graph, head)
-
-    // Such a limit may be meant for a second loop, whose repeats the graph counts as this one's.
-    for at in members {
-      if code[at].label == "" or graph.is_loop_head(at) { continue }
-      limit = context.limit_at(firmware, at) else continue
-      obstacles.push(Obstacle {
-        function,
-        at,
-        cause: :stray_limit,
-        label,
-        limit_label: limit.label,
-      })
-    }
+    obstacles += stray_limits(firmware, context, graph, members, label)
 
     limit_label = context.limit_at(firmware, head)?.label
     if not can_return[head] {
@@ -211,6 +195,24 @@ fn obstacles_in_loops(
   }
 
   obstacles
+}
+
+// A limit where no loop starts was meant for some loop, which may repeat more than its own limit
+// says. `label` is that of the loop that has these members, or "" if they're outside every loop.
+fn stray_limits(
+  firmware: Firmware,
+  context: Context,
+  graph: Graph,
+  members: [Size],
+  label: Str,
+) -> List<Obstacle> {
+  function = context.function
+  code = firmware.functions[function].code
+  members.filter_map(at => {
+    if code[at].label == "" or graph.is_loop_head(at) { return none }
+    limit = try context.limit_at(firmware, at)
+    Obstacle { function, at, cause: :stray_limit, label, limit_label: limit.label }
+  })
 }
 
 // A loop goes by the label that it jumps back up to, or else by the last on its head. The head's

@@ -97,11 +97,13 @@ test "a loop's limit goes on the label that it jumps back up to, or else on its 
   expect outcome(from_above, "f.end 2") == "no_limit at 4"
 }
 
-test "a limit where no loop starts prevents a bound inside a loop, and has no effect elsewhere" {
+test "a limit where no loop starts prevents a bound, unless it can't be reached" {
   text = "func f\nbefore: jmp test\nbody: nop\ntest: beq r0, r0, body\nafter: ret\ndead: jmp dead"
   expect outcome(text, "f.body 2") == "stray_limit at 3, no_limit at 4"
   expect outcome(text, "f.body 2\nf.test 2") == "stray_limit at 3"
-  expect outcome(text, "f.test 2\nf.before 9\nf.after 9\nf.dead 9") == "{2 + 2 * 4 + 1 + 5}"
+  expect outcome(text, "f.test 2\nf.before 9\nf.after 9\nf.dead 9")
+    == "stray_limit at 2, stray_limit at 5"
+  expect outcome(text, "f.test 2\nf.dead 9") == "{2 + 2 * 4 + 1 + 5}"
 }
 
 expect outcome("func f\ncall f\nret") == "recursion at 2"

@@ -284,11 +284,11 @@ fn part_names(text: Str) -> List<Text> {
 }
 
 test "a call with several labels goes by the first that the table's chains use for it" {
-  text = "func tick\na: b: c: call g\nret\nfunc g\nx: beq r0, r0, x\ny: beq r0, r0, y\nret"
+  text = "func tick\na: b: c: call g\nbeq r0, r0, c\nret\nfunc g\nx: beq r0, r0, x\ny: beq r0, r0, y\nret"
   (first, second) = each(("b", "a"), ("b", "c"), ("a", "c"))
   limit_lines = "tick.c 5\ntick.{first} > g.y 1\ntick.{second} > g.x 1"
   expect part_names(report_of(text, limit_lines))
-    == ["tick", "tick.{first} > g", "tick.{first} > g.x", "tick.{first} > g.y"]
+    == ["tick", "tick.c", "tick.{first} > g", "tick.{first} > g.x", "tick.{first} > g.y"]
 }
 
 test "all of a named call's loops take its name, and a call below it may not" {
@@ -427,11 +427,30 @@ test "if the winner is on the loop's label, each other label that has a loser is
   }
 }
 
-test "a loser only matters at a loop, after calls that the routine makes" {
-  text = "func tick\na: call g\nret\nfunc idle\nb: call g\nret\n"
-    + "func g\nx: y: beq r0, r0, x\nafter: end: ret"
-  limit_lines = each("tick.a > g.x 1\nidle.b > g.y 1", "g.x 1\ntick.a > g.after 1\ng.end 1")
-  expect report_of(text, limit_lines).starts_with("PASS")
+test "a loser only matters after calls that the routine makes" {
+  text = "func tick\na: call g\nret\nfunc idle\nb: call g\nret\nfunc g\nx: y: beq r0, r0, x\nret"
+  expect report_of(text, "tick.a > g.x 1\nidle.b > g.y 1").starts_with("PASS")
+}
+
+test "where no loop starts, each winner's label is listed once, inside a loop or outside" {
+  (body, advice) = each(
+    ("x: nop\nm: n: beq r0, r0, x\nret", "; the one for g.x has to count every way back"),
+    ("x: beq r0, r0, x\nm: n: ret", ""),
+  )
+  text = "func tick\na: call g\nb: call g\nret\nfunc g\n{body}"
+  (limit_lines, labels) = each(
+    ("tick.a > g.m 1\ntick.b > g.m 2", "m"),
+    ("tick.a > g.m 1\ntick.b > g.m 2\ng.n 3", "m"),
+    ("tick.a > g.m 1\ng.n 3", "m n"),
+  )
+  expect reasons(text, "g.x 1\n{limit_lines}") == labels.words()
+    .map(label => "line 7: no loop starts at g.{label}, so its limit can't apply{advice}")
+}
+
+test "such a limit isn't listed while a loop of its function has more than one way in" {
+  text = "func tick\nbefore: beq r0, r0, x\ny: nop\nx: beq r0, r0, y\nret"
+  expect reasons(text, "tick.before 1")
+    == ["line 4: the loop tick.x can also be entered in its middle, so no limit applies"]
 }
 
 test "a loser isn't listed for a loop that's refused anyway" {
@@ -448,7 +467,7 @@ test "a loser isn't listed for a loop that's refused anyway" {
 test "each other reason is listed once, with plain names" {
   (body, reason) = each(
     ("x: jmp x", "line 6: the loop g.x has no way out"),
-    ("x: call g\nret", "line 6: g calls g recursively"),
+    ("x: call g\nbeq r0, r0, x\nret", "line 6: g calls g recursively"),
     ("x: beq r0, r0, x\nret", "line 6: a path through g takes 2^63 cycles or more"),
     (
       "beq r0, r0, x\ny: nop\nx: beq r0, r0, y\nret",
@@ -459,12 +478,13 @@ test "each other reason is listed once, with plain names" {
       "line 6: two loops start at g.x; put a nop between their labels, and limit each",
     ),
   )
-  limit_lines = "tick.a > g.x {Int.max_value()}\ntick.b > g.x {Int.max_value()}"
+  limit_lines = "g.x 1\ntick.a > g.x {Int.max_value()}\ntick.b > g.x {Int.max_value()}"
   expect reasons("func tick\na: call g\nb: call g\nret\nfunc g\n{body}", limit_lines) == [reason]
 }
 
 test "chains don't change which call is blamed for recursion" {
-  text = "func tick\ncall g\na: call h\nret\nfunc g\nb: call h\nx: ret\nfunc h\nc: call g\nret"
+  text = "func tick\ncall g\na: call h\nret\nfunc g\nb: call h\nx: beq r0, r0, x\nret\n"
+    + "func h\nc: call g\nret"
   limit_lines = each("", "tick.a > h.c > g.x 1", "h.c > g.x 1", "g.b > h.c > g.b > h.c > g.x 1")
-  expect reasons(text, limit_lines) == ["line 9: h calls g recursively"]
+  expect reasons(text, "g.x 1\n{limit_lines}") == ["line 10: h calls g recursively"]
 }

@@ -218,7 +218,10 @@ fn expect_no_bound(body: Str, reason: Str) {
 test "each other reason for having no bound is explained" with scenarios {
   with_example(() => {
     expect_no_bound("a: jmp a", "line 2: the loop f.a has no way out")
-    expect_no_bound("a: call f\nret", "line 2: f calls f recursively")
+    expect_no_bound(
+      "a: call f\nret",
+      "line 2: f calls f recursively\n  line 2: no loop starts at f.a, so its limit can't apply",
+    )
     expect_no_bound("a: beq r0, r1, a\nret", "line 2: a path through f takes 2^63 cycles or more")
     expect_no_bound(
       "beq r0, r1, a\nb: nop\na: beq r0, r1, b\nret",

@@ -105,7 +105,7 @@ test "forgetting any one loop's limit prevents a bound" {
   for seed in 0..5000 {
     program = draw(seed)
     for forgotten in 0..program.loops.size {
-      // Without its limit, nothing shows that this is a loop. It's an open question in NOTES.md.
+      // Without its limit, nothing shows that this is a loop. README.md warns of that.
       if not program.loops[forgotten].has_own_start { continue }
       var others = copy program.loops
       _ = others.remove(forgotten)

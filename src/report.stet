@@ -145,8 +145,12 @@ fn explain(firmware: Firmware, obstacle: Obstacle) -> Text {
     :no_limit => "the loop {name} has no limit"
     :stray_limit => {
       label = obstacle.limit_label else panic("a stray limit has a label")
-      "no loop starts at {function.name}.{label}, so its limit can't apply; "
-        + "the one for {name} has to count every way back"
+      stray = "no loop starts at {function.name}.{label}, so its limit can't apply"
+      if obstacle.label == "" {
+        stray
+      } else {
+        "{stray}; the one for {name} has to count every way back"
+      }
     }
     :no_way_out => "the loop {name} has no way out"
     :second_entrance => "the loop {name} can also be entered in its middle, so no limit applies"
