@@ -4,25 +4,33 @@
 // Entering a loop pays in advance for all of its repeats, and each repeat has to fit in what was
 // paid for it. So a run has never spent more than the `arrival` of the instruction that it's at.
 // The check finds each call's context for itself, so a timing for other calls can't stand in.
+//
+// It also confirms that a loop starts wherever a limit applies, by following the timing's edges to
+// that instruction and back to it. That argument is in proofs/loop_starts.stet.
 import ./context { Context }
-import ./firmware { Firmware }
+import ./firmware { Edge, Firmware, Function, Instruction, edge_from }
 import ./limit_table { Chain, Place }
 import ./runs { Run, Trail }
 import ./source { Count }
 import ./timing { Mark, Timing }
 
-part proofs/certificate
+part proofs/certificate, proofs/loop_starts
 
 pub fn confirms(firmware: Firmware, timings: [Timing?], routine: Size, bound: Count) -> Bool {
   claim if result { runs.takes_at_most(firmware, routine, bound) }
   claim if result { runs.has_every_limit(firmware, routine) }
+  claim if result { runs.has_no_stray_limit(firmware, routine) }
 
   if checked_bound(firmware, timings, Context { function: routine }) != bound { return false }
   for timed in timings {
-    if timed is some(timing) and not check_function(firmware, timing, timings) { return false }
+    timing = timed else continue
+    if not check_function(firmware, timing, timings) or not check_paths(firmware, timing) {
+      return false
+    }
   }
 
   proof bounds_hold(firmware, timings, routine, bound)
+  proof limits_start_loops(firmware, timings, routine)
   true
 }
 
@@ -119,4 +127,43 @@ fn check_within(marks: [Mark?], at: Size, head: Size) -> Bool {
   }
 
   true
+}
+
+// There's a way to each marked instruction and to a `ret`, and a way back to each that has a limit.
+fn check_paths(firmware: Firmware, timing: Timing) -> Bool {
+  require has_all_marks(firmware, timing)
+  claim if result { paths_hold(firmware, timing) }
+
+  marks = timing.marks
+  code = firmware.functions[timing.context.function].code
+  if timing.came_by.size != marks.size { return false }
+  for at in 0..marks.size {
+    invariant every done in 0..at { ways_hold(firmware, timing, done) }
+
+    mark = marks[at] else continue
+    if at > 0 {
+      way_in = timing.came_by[at] else return false
+      before = mark_before(code, marks, way_in, at) else return false
+      if before.arrival >= mark.arrival { return false }
+    }
+
+    if timing.context.limit_at(firmware, at) is not none {
+      way_back = timing.repeats_by.get(at) else return false
+      if mark_before(code, marks, way_back, at) is none { return false }
+      if not check_within(marks, way_back.from, at) { return false }
+    }
+  }
+
+  timing.last < marks.size and marks[timing.last] is not none and code[timing.last].flow is :ret
+}
+
+// Returns the mark where an edge begins, if it's a real edge into `to`.
+fn mark_before(code: [Instruction], marks: [Mark?], edge: Edge, to: Size) -> Mark? {
+  require marks.size == code.size
+  claim if result is some(mark) {
+    is_way(code, marks, edge, to) and mark_at(marks, edge.from) == mark
+  }
+
+  if edge.to != to or edge.from >= code.size { return none }
+  if edge_from(code, edge.from, edge.is_taken) == edge { marks[edge.from] } else { none }
 }

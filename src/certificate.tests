@@ -34,3 +34,11 @@ test "a bound isn't confirmed for a higher limit, or for none" {
   changed = limited(text, each("f.a 1\ng.b 2", "f.a 0\ng.b 3", "f.a 0", "g.b 2"))
   expect not confirms(changed, timed.timings, 0, timed.bound)
 }
+
+test "nor for a limit where no loop starts" {
+  text = "func f\nstart: call g\na: nop\nbody: beq r0, r0, a\nret\nfunc g\nend: ret"
+  timed = analysis.analyze(limited(text, "f.a 2"), 0)
+  expect confirms(limited(text, "f.a 2"), timed.timings, 0, timed.bound)
+  changed = limited(text, "f.a 2\n{each("f.start", "f.body", "g.end")} 1")
+  expect not confirms(changed, timed.timings, 0, timed.bound)
+}
