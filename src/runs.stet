@@ -319,6 +319,5 @@ pub proof fn a_limit_needs_a_loop(firmware: Firmware) {
 
   claim not has_no_stray_limit(firmware, 0)
 
-  prove not starts_loop(functions, 0, 0)
   prove is_run(functions, 0, :start) and meets_stray_limit(firmware, [], 0, :start)
 }

@@ -161,11 +161,9 @@ proof fn mark_is_reached(firmware: Firmware, timings: [Timing?], timing: Timing,
   prove ways_hold(firmware, timing, at)
   if at > 0 and way_in(timing, at) is some(edge) {
     mark_is_reached(firmware, timings, timing, edge.from)
-    prove instruction_holds(firmware, timing, timings, edge.from)
     if runs.code_of(functions, function)[edge.from].flow is :call(callee)
         and timing_of_call(firmware, timings, timing.context, edge.from, callee) is some(called) {
       if is_within(timing.marks, edge.from, at) { heads_are_earlier(timing.marks, edge.from, at) }
-      prove instruction_holds(firmware, called, timings, called.last)
       mark_is_reached(firmware, timings, called, called.last)
       ret_is_taken(functions, callee, called.last)
     }
@@ -199,10 +197,8 @@ proof fn limit_starts_a_loop(
 
   claim runs.starts_loop(functions, function, at)
 
-  prove ways_hold(firmware, timing, at)
   if timing.repeats_by.get(at) is some(edge) {
     mark_is_reached(firmware, timings, timing, edge.from)
-    prove instruction_holds(firmware, timing, timings, edge.from)
     if runs.code_of(functions, function)[edge.from].flow is :call(callee)
         and timing_of_call(firmware, timings, timing.context, edge.from, callee) is some(called) {
       mark_is_reached(firmware, timings, called, called.last)
@@ -254,7 +250,6 @@ proof fn run_meets_no_stray_limit(
     run_meets_no_stray_limit(firmware, timings, calls, timing, before)
     run_is_covered(firmware, timings, calls, timing, before)
     from = runs.position(runs.trail_of(before))
-    prove instruction_holds(firmware, timing, timings, from)
     if runs.place_at(firmware, function, from) is some(call)
         and timing_of_call(firmware, timings, timing.context, from, callee) is some(called) {
       limit_table.chains_follow_a_call(firmware.limits, calls, call)
