@@ -30,6 +30,11 @@ awk -v n=$n 'BEGIN {
 }' > branches.asm
 expect_bound branches $((n * 11 + 5))
 
+# With a limit on each of its labels, they're all listed, since no loop starts at any.
+awk -v n=$n 'BEGIN { for (i = 0; i <= n; i++) printf "f0.l%d 1\n", i }' > stray.limits
+"$PROGRAM" branches.asm f0 --costs costs --limits stray.limits --deadline 0 > stray.out && exit 1
+[ "$(grep -c "no loop starts at f0.l[0-9]*, so its limit can't apply$" stray.out)" = $((n + 1)) ]
+
 # Calls that nest 200,000 deep, with a loop in each function.
 n=200000
 awk -v n=$n 'BEGIN {
