@@ -99,6 +99,18 @@ A loop starts where it's entered, and nested loops have to start at different in
 `nop` between their labels if need be, and enter the outer loop at its own label. **If two of your
 loops are listed as one, its limit has to count the repeats of both.**
 
+**If an outer loop is entered at an inner loop's label, a limit on the outer label may be accepted,
+and yet count only a wait that shares that label.** Here `f.outer 9` limits only the first `beq`,
+and the last one counts against the limit for `f.inner`:
+
+    func f
+           jmp inner
+    outer: beq r3, r0, outer
+    inner: div r1, r1, r1
+           bne r1, r0, inner
+           bne r2, r0, outer
+           ret
+
 **A limit may begin with a chain of calls,** if a loop repeats more for some callers than for
 others:
 
@@ -114,12 +126,23 @@ on the loop's own label too, since one on another label of its instruction may b
 loop. A chain that the routine doesn't go through whole changes no bound, so one table serves every
 routine.
 
+A limit on a label where no loop starts is listed with that instruction's line. It does nothing if
+the routine can't reach the instruction, or doesn't go through its whole chain. Naming a call in a
+chain doesn't limit the call's label.
+
+    line 6: no loop starts at copy.start, so its limit can't apply
+
 The report names a call by the longest chain that leads to it and that some limit's chain begins
 with, as in `tick.log > send` and `tick.log > send.body > copy`. Its loops follow suit, as in
 `tick.log > send.body > copy.word`. A loop needs no plain limit if every call that can reach it is
 covered. Otherwise the calls that aren't are listed:
 
     line 10: the loop copy.word has no limit for the call on line 5
+
+**Make each plain limit the largest for its loop, and lower it by chains.** A function that's timed
+alone ignores its callers' limits, and a table that's cut short can still pass. Either way a loop
+falls back on its plain limit, so a chain that raised it is lost without a warning. Nor can a number
+that has lost its last digits be told from a smaller one.
 
 Limits are believed, and registers aren't tracked. So the bound is only as good as your limits, and
 the route may take branches that no data would.
