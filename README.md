@@ -154,6 +154,8 @@ verdict. Once it accepts, these are proved, for paths as src/runs.stet defines t
 - No path that keeps to its limits costs more than the bound, from the routine's start to its
   return, including its calls.
 - Each loop that the routine can reach has a limit, for every call that leads to it.
+- Wherever a limit applies to an instruction that the routine can reach, a loop starts at that
+  instruction. That it's on the right one of the instruction's labels is only tested.
 - The limit that applies is the one with the longest chain that matches those calls. So a limit for
   one call never applies to another.
 
@@ -189,9 +191,11 @@ Thousands of them have chains.
 - Recursion prevents a pass, and so does a loop that has no way out, even if it has a limit. The
   proved bound only covers paths that return.
 - Two loops whose labels are on one instruction are refused, unless every way back names the same
-  label. A loop never takes another label's limit, and a limit inside a loop is never ignored. These
-  are also tried on nested loops whose cycles are known as they're written (src/nested_loops.tests).
+  label. A loop never takes another label's limit. These are also tried on nested loops whose cycles
+  are known as they're written (src/nested_loops.tests).
 - A limit on another label of a loop's instruction prevents a bound, whether it wins or loses.
+- A limit on any label that the routine reaches is used, or else is listed with its line. One that
+  it doesn't reach changes no bound.
 
 Also only tested are the command line, which file each option reads, the other exit codes, the order
 of the parts, the printed microseconds, and that a mistake is refused with its line or its option,
