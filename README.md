@@ -38,12 +38,16 @@ route is a part, and is shown once, or once for each name that chains of calls g
 cycles leave out the parts that it leads to. The last pass through a loop, which leaves it, belongs
 to the part around the loop.
 
+The bound includes the routine's own `ret`, but not the call that starts it. A bound that equals the
+deadline passes.
+
 It exits with 0 for a pass, 1 if the routine can be late or has no bound, 2 for a bad input, and 3
 if the report couldn't be written. A closed pipe ends it with 141.
 
 There's no bound if the routine can reach any of these:
 - recursion
-- a loop that has no way out, more than one way in, or no limit for some call that reaches it
+- a loop that has no way out, such as `halt: jmp halt`, even if it has a limit
+- a loop that has more than one way in, or no limit for some call that reaches it
 - two loops whose labels are on one instruction
 - a limit on a label where no loop starts, inside a loop or not, even if it loses to a longer chain
 
@@ -95,9 +99,11 @@ times, each time that it's entered. Eight passes are 7 repeats if the loop tests
 8 if it tests at the top, so the number of passes is always a safe limit. Leave out `--limits` to
 list the loops that need one, by the labels that their limits go on.
 
-A loop starts where it's entered, and nested loops have to start at different instructions. So put a
-`nop` between their labels if need be, and enter the outer loop at its own label. **If two of your
-loops are listed as one, its limit has to count the repeats of both.**
+A loop starts where it's entered. If the code jumps over the body to a test at the bottom, the limit
+goes on the test's label. Every way back to that label counts against its one limit, so nested loops
+have to start at different instructions. Put a `nop` between their labels if need be, and enter the
+outer loop at its own label. **If two of your loops are listed as one, its limit has to count the
+repeats of both.**
 
 **If an outer loop is entered at an inner loop's label, a limit on the outer label may be accepted,
 and yet count only a wait that shares that label.** Here `f.outer 9` limits only the first `beq`,
