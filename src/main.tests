@@ -14,6 +14,20 @@ fn with_example(scene: fn()) {
   scenarios.run(main, autostart: false, files: files, scene)
 }
 
+fn with_command(scene: fn()) { scenarios.run(main, autostart: false, scene) }
+
+// Without any limits, the command isn't given `--limits`.
+data Files { asm: Str, costs: [u8] = pivot_costs, limits: Str? = none }
+
+// `arguments` are the routine, and the options that don't name a file.
+fn run_on(files: Files, arguments: Str) -> CommandResult {
+  write_file("asm", files.asm)
+  write_file("costs", files.costs)
+  limits = files.limits else return run_command("asm {arguments} --costs costs")
+  write_file("limits", limits)
+  run_command("asm {arguments} --costs costs --limits limits")
+}
+
 fn check_towers(deadline: Int) -> CommandResult {
   run_command("asm check_towers --costs costs --limits limits --deadline {deadline}")
 }
@@ -408,6 +422,234 @@ test "a limit does nothing if the routine can't reach its instruction" with scen
   })
 }
 
+test "reasons of different kinds are listed together, in the order of their lines" with scenarios {
+  asm = """
+    func tick
+            call walk
+            call mixed
+            call twice
+            beq  r1, r0, halt
+            ret
+    halt:   jmp  halt
+    func walk
+            beq  r1, r0, leaf
+            call walk
+    leaf:   ret
+    func mixed
+            beq  r0, r1, test
+    body:   nop
+    test:   beq  r0, r1, body
+            ret
+    func twice
+    row:
+    word:   ld   r2, r3, 0
+            bne  r1, r0, word
+            bne  r4, r0, row
+            ret
+    """
+  files = Files { asm, limits: "tick.halt 3\nmixed.test 2\ntwice.word 7" }
+  with_command(() => {
+    expect run_on(files, "tick --deadline 9000") == CommandResult {
+      exit_code: 1,
+      stdout: """
+        FAIL: tick has no bound
+          line 7: the loop tick.halt has no way out
+          line 10: walk calls walk recursively
+          line 15: the loop mixed.test can also be entered in its middle, so no limit applies
+          line 19: two loops start at twice.word; put a nop between their labels, and limit each
+
+        """,
+    }
+  })
+}
+
+test "a limit on another label is listed before a call that has no limit" with scenarios {
+  asm = """
+    func tick
+    status: call copy
+    log:    call copy
+    spare:  call copy
+            ret
+    func copy
+    row:
+    word:   ld   r2, r3, 0
+            bne  r1, r0, word
+            ret
+    """
+  files = Files { asm, limits: "tick.status > copy.word 1\ntick.spare > copy.row 7" }
+  with_command(() => {
+    expect run_on(files, "tick --deadline 9000") == CommandResult {
+      exit_code: 1,
+      stdout: """
+        FAIL: tick has no bound
+          line 8: the loop copy.word has no limit; the one for copy.row doesn't apply to it
+          line 8: the loop copy.word has no limit for the call on line 3
+
+        """,
+    }
+  })
+}
+
+const waiting = "func tick\nwait: beq r1, r0, wait\nret"
+
+test "a path of 2^63 cycles is listed at the line where it gets there" with scenarios {
+  files = Files { asm: waiting, limits: "tick.wait 3074457345618258601" }
+  with_command(() => {
+    expect run_on(files, "tick --deadline {Int.max_value()}") == CommandResult {
+      exit_code: 1,
+      stdout: "FAIL: tick has no bound\n  line 3: a path through tick takes 2^63 cycles or more\n",
+    }
+  })
+}
+
+test "a deadline's microseconds come from its whole cycles, and not from the time given"
+    with scenarios {
+  files = Files { asm: waiting, limits: "tick.wait 10" }
+  with_command(() => {
+    expect run_on(files, "tick --clock 32.768kHz --deadline 1.068ms") == CommandResult {
+      exit_code: 1,
+      stdout: """
+        FAIL: tick can miss its deadline
+          Bound     35  cycles  1,068.2  us
+          Deadline  34  cycles  1,037.5  us
+          Margin    -1  cycles    -30.6  us
+
+        Costliest route
+          One call of tick: 35 cycles
+            30  10 repeats of tick.wait, at 3 each
+             5  lines 2-3, returning
+          One repeat of tick.wait: 3 cycles
+             3  line 2, jumping to wait
+
+        Breakdown
+          Part       Runs  Own cycles  Total
+          tick          1           5      5
+          tick.wait    10           3     30
+          Bound                           35
+
+        """,
+    }
+  })
+}
+
+const tested_at_bottom = """
+  func tick
+          li   r1, 8
+          jmp  more
+  tower:  nop
+  wait:   inp  r2, 0x12
+          blt  r2, r0, fault
+          beq  r2, r0, wait
+          addi r1, r1, -1
+  more:   bne  r1, r0, tower
+          ret
+  fault:  div  r2, r2, r3
+          ret
+  """
+
+test "a route can leave two loops at once, after the repeats of both" with scenarios {
+  files = Files { asm: tested_at_bottom, limits: "tick.more 8\ntick.wait 5" }
+  with_command(() => {
+    expect run_on(files, "tick --deadline 500") == CommandResult {
+      stdout: """
+        PASS: tick meets its deadline
+          Bound     430  cycles
+          Deadline  500  cycles
+          Margin     70  cycles
+
+        Costliest route
+          One call of tick: 430 cycles
+              3  lines 2-3, jumping to more
+            360  8 repeats of tick.more, at 45 each
+              3  line 9, jumping to tower
+              1  line 4
+             35  5 repeats of tick.wait, at 7 each
+              6  lines 5-6, jumping to fault
+             22  lines 11-12, returning
+          One repeat of tick.more: 45 cycles
+              3  line 9, jumping to tower
+              1  line 4
+             35  5 repeats of tick.wait, at 7 each
+              6  lines 5-8
+          One repeat of tick.wait: 7 cycles
+              7  lines 5-7, jumping to wait
+
+        Breakdown
+          Part       Runs  Own cycles  Total
+          tick          1          35     35
+          tick.more     8          10     80
+          tick.wait    45           7    315
+          Bound                          430
+
+        """,
+    }
+  })
+}
+
+test "a loop that's entered at its test is listed by the test's label" with scenarios {
+  with_command(() => {
+    expect run_on(Files { asm: tested_at_bottom }, "tick --deadline 500") == CommandResult {
+      exit_code: 1,
+      stdout: """
+        FAIL: tick has no bound
+          line 5: the loop tick.wait has no limit
+          line 9: the loop tick.more has no limit
+
+        """,
+    }
+  })
+}
+
+test "a call goes by its first label in the table, whatever the file's line endings"
+    with scenarios {
+  asm = """
+    func tick
+    again:
+    retry:  call poll
+            ret
+    func poll
+    wait:   inp  r2, 0x12
+            beq  r2, r0, wait
+    settle: bne  r3, r0, settle
+            ret
+    """
+  files = Files { asm, limits: "\u{feff}tick.retry > poll.settle 2\r\ntick.again > poll.wait 1" }
+  with_command(() => {
+    expect run_on(files, "tick --deadline 29") == CommandResult {
+      stdout: """
+        PASS: tick meets its deadline
+          Bound     29  cycles
+          Deadline  29  cycles
+          Margin     0  cycles
+
+        Costliest route
+          One call of tick: 29 cycles
+             4  line 3
+            21  inside tick.retry > poll
+             4  line 4, returning
+          One call of tick.retry > poll: 21 cycles
+             6  1 repeat of tick.retry > poll.wait, at 6 each
+             4  lines 6-7
+             6  2 repeats of tick.retry > poll.settle, at 3 each
+             5  lines 8-9, returning
+          One repeat of tick.retry > poll.wait: 6 cycles
+             6  lines 6-7, jumping to wait
+          One repeat of tick.retry > poll.settle: 3 cycles
+             3  line 8, jumping to settle
+
+        Breakdown
+          Part                      Runs  Own cycles  Total
+          tick                         1           8      8
+          tick.retry > poll            1           9      9
+          tick.retry > poll.wait       1           6      6
+          tick.retry > poll.settle     2           3      6
+          Bound                                          29
+
+        """,
+    }
+  })
+}
+
 fn run_sample(sample: Sample, deadline: Int) -> CommandResult {
   write_file("asm", sample.firmware_text)
   write_file("costs", sample.costs_text)
@@ -548,6 +790,10 @@ test "a comment can't hide an instruction behind a carriage return" with scenari
     write_file("asm", "func f\r\nnop ; Wait.\rdiv r1, r1, r1\r\nret\r\n")
     expect run_command("asm f --costs costs --deadline 9")
       == refusal("asm:2: a line has to end with LF or CR LF, and not CR")
+    expect run_on(
+      Files { asm: "func tick\n  nop  ; Wait.\r  div  r1, r1, r1\n  ret\n" },
+      "tick --deadline 9",
+    ) == refusal("asm:2: a line has to end with LF or CR LF, and not CR")
     write_file("asm", "func f\r\r\nnop ; Wait.\r\nret\r")
     expect run_command("asm f --costs costs --deadline 9").exit_code == 0
   })
