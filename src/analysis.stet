@@ -5,30 +5,9 @@ import ./control_flow { Graph }
 import ./firmware { Firmware, Instruction }
 import ./limit_table { LimitTable, Place }
 import ./loops { Loop, Nest, SecondEntrance }
+import ./obstacle { Obstacle, Reason }
 import ./source { Count }
 import ./timing { Timing, TooLong }
-
-pub type Cause =
-  | no_limit
-  | stray_limit
-  | no_way_out
-  | second_entrance
-  | shared_head
-  | recursion
-  | too_long
-
-// Something that prevents a bound, at one instruction of one function.
-pub data Obstacle {
-  function: Size,
-  at: Size,
-  cause: Cause,
-  // If it's about a loop, that loop's.
-  label: Text = "",
-  // If it's about a limit that's on the wrong label, that label.
-  limit_label: Text? = none,
-  // If the loop has limits only for other calls, the line of the call that has none.
-  call_line: Size? = none,
-}
 
 pub data Analysis {
   bound: Count,
@@ -55,39 +34,39 @@ pub fn analyze(firmware: Firmware, routine: Size) -> Analysis {
 
   var obstacles = Set.of(recursions)
 
-  // By each context's position, the loops in it that have limits only for other calls.
-  var uncovered = Map<Size, List<Obstacle>>()
+  // By each context's position, the head and the label of each loop in it that has limits only for
+  // other calls.
+  var uncovered = Map<Size, List<(Size, Text)>>()
   for Reached { context, graph, .. } in reached {
     position = context.position(firmware)
     function = context.function
     code = firmware.functions[function].code
     nest = Nest.of(graph) catch SecondEntrance { head } {
       label = loop_label(code, graph, head)
-      obstacles.add(Obstacle { function, at: head, cause: :second_entrance, label })
+      obstacles.add(Obstacle { function, at: head, reason: :second_entrance(label) })
       continue
     }
 
-    for obstacle in obstacles_in(firmware, context, graph, nest) {
-      if function != routine and is_limited_for_others(firmware, obstacle) {
-        uncovered.get_or_insert(position, []).push(obstacle)
+    for found in obstacles_in(firmware, context, graph, nest) {
+      if found.reason is :no_limit(label)
+          and function != routine
+          and firmware.limits.has_chain_to(Place { function, at: found.at }) {
+        uncovered.get_or_insert(position, []).push((found.at, label))
       } else {
-        obstacles.add(obstacle)
+        obstacles.add(found)
       }
     }
 
     if not obstacles.is_empty() or not uncovered.is_empty() { continue }
     timings[position] = Timing.of(firmware, context, graph, nest, timings) catch TooLong { at } {
-      obstacles.add(Obstacle { function, at, cause: :too_long })
+      obstacles.add(Obstacle { function, at, reason: :too_long })
       continue
     }
   }
 
   if not obstacles.is_empty() or not uncovered.is_empty() {
     add_for_each_call(firmware, reached, uncovered, edit obstacles)
-    fail NoBound {
-      obstacles: obstacles.keys()
-        .sorted_by(each => (each.function, each.at, each.call_line else 0)),
-    }
+    fail NoBound { obstacles: obstacle.in_source_order(obstacles) }
   }
 
   bound = timings[routine]?.bound else panic("the routine is timed last")
@@ -98,17 +77,11 @@ pub fn analyze(firmware: Firmware, routine: Size) -> Analysis {
   }
 }
 
-fn is_limited_for_others(firmware: Firmware, obstacle: Obstacle) -> Bool {
-  obstacle.cause is :no_limit
-    and obstacle.limit_label is none
-    and firmware.limits.has_chain_to(Place { function: obstacle.function, at: obstacle.at })
-}
-
 // Adds each context's uncovered loops, once for each call that leads straight to that context.
 fn add_for_each_call(
   firmware: Firmware,
   reached: [Reached],
-  uncovered: Map<Size, List<Obstacle>>,
+  uncovered: Map<Size, List<(Size, Text)>>,
   edit obstacles: Set<Obstacle>,
 ) {
   for Reached { context, graph, .. } in reached {
@@ -116,7 +89,10 @@ fn add_for_each_call(
       callee = context.callee(firmware, at) else continue
       loops_inside = uncovered.get(callee.position(firmware)) else continue
       call_line = firmware.functions[context.function].code[at].line
-      for obstacle in loops_inside { obstacles.add(Obstacle { ..obstacle, call_line }) }
+      for (head, label) in loops_inside {
+        reason = Reason.no_limit_for_call(label, call_line)
+        obstacles.add(Obstacle { function: callee.function, at: head, reason })
+      }
     }
   }
 }
@@ -150,7 +126,7 @@ fn callees_first(
         stack.push(Reached.of(firmware, callee))
       }
       :open =>
-        recursions.push(Obstacle { function: caller.context.function, at, cause: :recursion })
+        recursions.push(Obstacle { function: caller.context.function, at, reason: :recursion })
       :done => {}
     }
   }
@@ -167,18 +143,24 @@ fn obstacles_in(firmware: Firmware, context: Context, graph: Graph, nest: Nest) 
   code = firmware.functions[function].code
   can_return = graph.can_return(code)
   outside_loops = graph.order.filter(at => nest.enclosing[at] is none)
-  var obstacles = stray_limits(firmware, context, graph, outside_loops, "")
+  var obstacles = stray_limits(firmware, context, graph, outside_loops, none)
   for Loop { head, members } in nest.loops {
     label = loop_label(code, graph, head)
     obstacles += stray_limits(firmware, context, graph, members, label)
 
     limit_label = context.limit_at(firmware, head)?.label
     if not can_return[head] {
-      obstacles.push(Obstacle { function, at: head, cause: :no_way_out, label })
+      obstacles.push(Obstacle { function, at: head, reason: :no_way_out(label) })
     } else if has_two_names(code, graph, head) {
-      obstacles.push(Obstacle { function, at: head, cause: :shared_head, label })
+      obstacles.push(Obstacle { function, at: head, reason: :shared_head(label) })
     } else if limit_label != label {
-      obstacles.push(Obstacle { function, at: head, cause: :no_limit, label, limit_label })
+      reason: Reason = if limit_label is some(other) {
+        :limit_on_other_label(label, other)
+      } else {
+        :no_limit(label)
+      }
+
+      obstacles.push(Obstacle { function, at: head, reason })
     } else if code[head].has_several_labels {
       // A limit on another label may be meant for a second loop too, even though it loses.
       for limit in context.all_limits_at(firmware, head) {
@@ -186,9 +168,7 @@ fn obstacles_in(firmware: Firmware, context: Context, graph: Graph, nest: Nest) 
         obstacles.push(Obstacle {
           function,
           at: head,
-          cause: :stray_limit,
-          label,
-          limit_label: limit.label,
+          reason: :stray_limit_in_loop(label, limit.label),
         })
       }
     }
@@ -198,20 +178,26 @@ fn obstacles_in(firmware: Firmware, context: Context, graph: Graph, nest: Nest) 
 }
 
 // A limit where no loop starts was meant for some loop, which may repeat more than its own limit
-// says. `label` is that of the loop that has these members, or "" if they're outside every loop.
+// says. `label` is that of the loop that has these members, or none if they're outside every loop.
 fn stray_limits(
   firmware: Firmware,
   context: Context,
   graph: Graph,
   members: [Size],
-  label: Str,
+  label: Str?,
 ) -> List<Obstacle> {
   function = context.function
   code = firmware.functions[function].code
   members.filter_map(at => {
     if code[at].label == "" or graph.is_loop_head(at) { return none }
     limit = try context.limit_at(firmware, at)
-    Obstacle { function, at, cause: :stray_limit, label, limit_label: limit.label }
+    reason: Reason = if label is some(around) {
+      :stray_limit_in_loop(around, limit.label)
+    } else {
+      :stray_limit(limit.label)
+    }
+
+    Obstacle { function, at, reason }
   })
 }
 

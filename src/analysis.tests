@@ -9,7 +9,8 @@ fn outcome(text: Str, limits: Str = "") -> Text {
   analysis = analyze(firmware, 0) catch e {
     return e.obstacles
       .map(each => {
-        "{each.cause.name} at {firmware.functions[each.function].code[each.at].line}"
+        reason = "{each.reason}"
+        "{reason.cut('(').0} at {firmware.functions[each.function].code[each.at].line}"
       })
       .join(", ")
   }
@@ -70,7 +71,7 @@ test "nor can they if one of them goes back by falling through" {
       ret
     """
   expect outcome(text, each("f.inner 4", "f.outer 4", "")) == "shared_head at 5"
-  expect outcome(text, "f.inner 4\nf.body 4") == "stray_limit at 3, shared_head at 5"
+  expect outcome(text, "f.inner 4\nf.body 4") == "stray_limit_in_loop at 3, shared_head at 5"
 }
 
 test "a nop between the labels makes them two loops, which need a limit each" {
@@ -91,16 +92,16 @@ test "one loop can go back by falling through, if it has one label or no other w
 test "a loop's limit goes on the label that it jumps back up to, or else on its last label" {
   upward = "func f\na: b: beq r0, r0, a\nret"
   expect outcome(upward, "f.a 2") == "{2 * 3 + 1 + 5}"
-  expect outcome(upward, "f.b 2") == "no_limit at 2"
+  expect outcome(upward, "f.b 2") == "limit_on_other_label at 2"
   from_above = "func f\njmp test\nbody: jmp end\nend: test: beq r0, r0, body\nret"
   expect outcome(from_above, "f.test 2") == "{2 + 2 * 5 + 1 + 5}"
-  expect outcome(from_above, "f.end 2") == "no_limit at 4"
+  expect outcome(from_above, "f.end 2") == "limit_on_other_label at 4"
 }
 
 test "a limit where no loop starts prevents a bound, unless it can't be reached" {
   text = "func f\nbefore: jmp test\nbody: nop\ntest: beq r0, r0, body\nafter: ret\ndead: jmp dead"
-  expect outcome(text, "f.body 2") == "stray_limit at 3, no_limit at 4"
-  expect outcome(text, "f.body 2\nf.test 2") == "stray_limit at 3"
+  expect outcome(text, "f.body 2") == "stray_limit_in_loop at 3, no_limit at 4"
+  expect outcome(text, "f.body 2\nf.test 2") == "stray_limit_in_loop at 3"
   expect outcome(text, "f.test 2\nf.before 9\nf.after 9\nf.dead 9")
     == "stray_limit at 2, stray_limit at 5"
   expect outcome(text, "f.test 2\nf.dead 9") == "{2 + 2 * 4 + 1 + 5}"

@@ -1,9 +1,10 @@
 // Puts a verdict into words.
 import unicode
-import ./analysis { Analysis, Obstacle }
+import ./analysis { Analysis }
 import ./clock { Hertz }
 import ./context { Context }
 import ./firmware { Firmware }
+import ./obstacle { Obstacle }
 import ./route { Leg, Part, Route }
 import ./source { Count }
 import ./verdict { Verdict }
@@ -136,27 +137,22 @@ fn loop_name(firmware: Firmware, context: Context, head: Size) -> Text {
 fn explain(firmware: Firmware, obstacle: Obstacle) -> Text {
   function = firmware.functions[obstacle.function]
   instruction = function.code[obstacle.at]
-  name = "{function.name}.{obstacle.label}"
-  reason = match obstacle.cause {
-    :no_limit if obstacle.limit_label is some(label) =>
-      "the loop {name} has no limit; the one for {function.name}.{label} doesn't apply to it"
-    :no_limit if obstacle.call_line is some(line) =>
-      "the loop {name} has no limit for the call on line {line}"
-    :no_limit => "the loop {name} has no limit"
-    :stray_limit => {
-      label = obstacle.limit_label else panic("a stray limit has a label")
-      stray = "no loop starts at {function.name}.{label}, so its limit can't apply"
-      if obstacle.label == "" {
-        stray
-      } else {
-        "{stray}; the one for {name} has to count every way back"
-      }
-    }
-    :no_way_out => "the loop {name} has no way out"
-    :second_entrance => "the loop {name} can also be entered in its middle, so no limit applies"
-    :shared_head => "two loops start at {name}; put a nop between their labels, and limit each"
-    :recursion => "{function.name} calls {instruction.destination} recursively"
-    :too_long => "a path through {function.name} takes 2^63 cycles or more"
+  name = function.name
+  reason = match obstacle.reason {
+    :no_limit(label) => "the loop {name}.{label} has no limit"
+    :no_limit_for_call(label, call_line) =>
+      "the loop {name}.{label} has no limit for the call on line {call_line}"
+    :limit_on_other_label(label, limit_label) =>
+      "the loop {name}.{label} has no limit; the one for {name}.{limit_label} doesn't apply to it"
+    :stray_limit(limit_label) => "no loop starts at {name}.{limit_label}, so its limit can't apply"
+    :stray_limit_in_loop(label, limit_label) => "no loop starts at {name}.{limit_label}, so its limit can't apply; the one for {name}.{label} has to count every way back"
+    :no_way_out(label) => "the loop {name}.{label} has no way out"
+    :second_entrance(label) =>
+      "the loop {name}.{label} can also be entered in its middle, so no limit applies"
+    :shared_head(label) =>
+      "two loops start at {name}.{label}; put a nop between their labels, and limit each"
+    :recursion => "{name} calls {instruction.destination} recursively"
+    :too_long => "a path through {name} takes 2^63 cycles or more"
   }
 
   "  line {instruction.line}: {reason}\n"

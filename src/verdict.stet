@@ -1,7 +1,8 @@
 // Decides whether a routine passes.
-import ./analysis { Analysis, NoBound, Obstacle }
+import ./analysis { Analysis, NoBound }
 import ./certificate
 import ./firmware { Firmware }
+import ./obstacle { Obstacle }
 import ./runs
 import ./source { Count }
 
