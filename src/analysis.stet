@@ -1,9 +1,10 @@
 // Times a routine, and each function in each context that it can reach, callees first, or says why
 // it has no bound.
+import ./call_order { CallOrder, Reached }
 import ./context { Context }
 import ./control_flow { Graph }
 import ./firmware { Firmware, Instruction }
-import ./limit_table { LimitTable, Place }
+import ./limit_table { Place }
 import ./loops { Loop, Nest, SecondEntrance }
 import ./obstacle { Obstacle, Reason }
 import ./source { Count }
@@ -22,22 +23,16 @@ pub data NoBound { obstacles: List<Obstacle> }
 // It reports every loop that lacks a limit, and not just the first, in the order of the source.
 pub fn analyze(firmware: Firmware, routine: Size) -> Analysis {
   var timings = List<Timing?>.filled(context.count(firmware), none)
-  var recursions = List<Obstacle>()
-  reached = callees_first(firmware, routine, edit recursions)
-
-  // Chains can change which call a search finds to close a cycle, so recursion is found without
-  // them.
-  if not recursions.is_empty() and firmware.limits.chain_count() > 0 {
-    recursions.clear()
-    _ = callees_first(Firmware { ..firmware, limits: LimitTable() }, routine, edit recursions)
+  CallOrder { callees_first, recursive_calls } = CallOrder.of(firmware, routine)
+  var obstacles = Set<Obstacle>()
+  for Place { function, at } in recursive_calls {
+    obstacles.add(Obstacle { function, at, reason: :recursion })
   }
-
-  var obstacles = Set.of(recursions)
 
   // By each context's position, the head and the label of each loop in it that has limits only for
   // other calls.
   var uncovered = Map<Size, List<(Size, Text)>>()
-  for Reached { context, graph, .. } in reached {
+  for Reached { context, graph } in callees_first {
     position = context.position(firmware)
     function = context.function
     code = firmware.functions[function].code
@@ -65,7 +60,7 @@ pub fn analyze(firmware: Firmware, routine: Size) -> Analysis {
   }
 
   if not obstacles.is_empty() or not uncovered.is_empty() {
-    add_for_each_call(firmware, reached, uncovered, edit obstacles)
+    add_for_each_call(firmware, callees_first, uncovered, edit obstacles)
     fail NoBound { obstacles: obstacle.in_source_order(obstacles) }
   }
 
@@ -73,7 +68,7 @@ pub fn analyze(firmware: Firmware, routine: Size) -> Analysis {
   Analysis {
     bound,
     timings,
-    callers_first: reached.map(each => each.context.position(firmware)).reversed(),
+    callers_first: callees_first.map(each => each.context.position(firmware)).reversed(),
   }
 }
 
@@ -84,7 +79,7 @@ fn add_for_each_call(
   uncovered: Map<Size, List<(Size, Text)>>,
   edit obstacles: Set<Obstacle>,
 ) {
-  for Reached { context, graph, .. } in reached {
+  for Reached { context, graph } in reached {
     for at in graph.order {
       callee = context.callee(firmware, at) else continue
       loops_inside = uncovered.get(callee.position(firmware)) else continue
@@ -95,47 +90,6 @@ fn add_for_each_call(
       }
     }
   }
-}
-
-// `searched` is how many of the function's instructions have been searched for calls.
-type Reached { context: Context, graph: Graph, searched: Size = 0 }
-type Progress = unseen | open | done
-
-// The search keeps its own stack, since calls may nest to any depth.
-fn callees_first(
-  firmware: Firmware,
-  routine: Size,
-  edit recursions: List<Obstacle>,
-) -> List<Reached> {
-  var progress = List.filled(context.count(firmware), Progress.unseen), finished = List<Reached>()
-  var stack: List<Reached> = [Reached.of(firmware, Context { function: routine })]
-  progress[routine] = :open
-  while edit stack.last() is some(caller) {
-    at = caller.graph.order.get(caller.searched) else {
-      progress[caller.context.position(firmware)] = :done
-      finished.push(stack.remove(stack.size - 1))
-      continue
-    }
-
-    caller.searched += 1
-    callee = caller.context.callee(firmware, at) else continue
-    position = callee.position(firmware)
-    match progress[position] {
-      :unseen => {
-        progress[position] = :open
-        stack.push(Reached.of(firmware, callee))
-      }
-      :open =>
-        recursions.push(Obstacle { function: caller.context.function, at, reason: :recursion })
-      :done => {}
-    }
-  }
-
-  finished
-}
-
-fn Reached.of(firmware: Firmware, take context: Context) -> Reached {
-  Reached { graph: Graph.of(firmware.functions[context.function].code), context }
 }
 
 fn obstacles_in(firmware: Firmware, context: Context, graph: Graph, nest: Nest) -> List<Obstacle> {
