@@ -11,6 +11,9 @@ pub data CallOrder {
   // Each comes after those that it calls, unless the call is recursive.
   callees_first: List<Reached>,
   recursive_calls: Set<Place>,
+  // By each context's position, the lines of the calls that lead straight to it. The routine's own
+  // function has none, even if it's recursive, since it runs without being called.
+  call_lines: List<List<Size>>,
 }
 
 pub fn CallOrder.of(firmware: Firmware, routine: Size) -> CallOrder {
@@ -32,8 +35,14 @@ type Progress = unseen | open | done
 
 // The search keeps its own stack, since calls may nest to any depth.
 fn search(firmware: Firmware, routine: Size) -> CallOrder {
-  var order = CallOrder { callees_first: [], recursive_calls: Set() }
-  var progress = List.filled(context.count(firmware), Progress.unseen)
+  count = context.count(firmware)
+  var order = CallOrder {
+    callees_first: [],
+    recursive_calls: Set(),
+    call_lines: List.filled(count, []),
+  }
+
+  var progress = List.filled(count, Progress.unseen)
   var stack: List<Frame> = [Frame.of(firmware, Context { function: routine })]
   progress[routine] = :open
   while edit stack.last() is some(caller) {
@@ -47,12 +56,17 @@ fn search(firmware: Firmware, routine: Size) -> CallOrder {
     caller.searched += 1
     callee = caller.context.callee(firmware, at) else continue
     position = callee.position(firmware)
+    function = caller.context.function
+    if callee.function != routine {
+      order.call_lines[position].push(firmware.functions[function].code[at].line)
+    }
+
     match progress[position] {
       :unseen => {
         progress[position] = :open
         stack.push(Frame.of(firmware, callee))
       }
-      :open => order.recursive_calls.add(Place { function: caller.context.function, at })
+      :open => order.recursive_calls.add(Place { function, at })
       :done => {}
     }
   }

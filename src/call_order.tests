@@ -9,6 +9,7 @@ fn functions_in(order: CallOrder) -> List<Size> {
 test "a function that's called twice is reached once, and comes before its callers" {
   order = CallOrder.of(limited(diamond, ""), 0)
   expect functions_in(order) == [2, 1, 0] and order.recursive_calls.is_empty()
+  expect order.call_lines == [[], [2], [6, 3]]
 }
 
 test "a function is reached again for each name that chains give it" {
