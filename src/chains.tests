@@ -1,20 +1,5 @@
 // Limits that depend on the call that reaches a loop, as the report shows them.
-import ./assembly
-import ./costs
-import ./limits
-import ./report
-import ./source { Count }
-import ./verdict
-
-const cost_table = "nop 1\nli 1\naddi 1\nld 2\nst 2\ninp 3\ndiv 18\njmp 2\ncall 4\nret 4\n"
-  + "beq 1 3\nbne 1 3\nblt 1 3\n"
-
-fn report_of(text: Str, limit_lines: Str, routine: Str = "tick", deadline: Count = 9000) -> Text {
-  var firmware = assembly.parse(text, costs.parse(cost_table))
-  limits.apply(limit_lines, edit firmware)
-  position = firmware.by_name[routine]
-  report.render(firmware, position, deadline, verdict.judge(firmware, position, deadline))
-}
+import ./helpers { example_costs, limited, report_of }
 
 const three_copies = """
   func tick
@@ -82,7 +67,8 @@ test "each call is charged for its own limit" {
     tick.status > copy.word 1  ; two words
     tick.command > copy.word 1
     """
-  expect report_of(three_copies, limit_lines, "tick", 600) == """
+  firmware = limited(three_copies, limit_lines, example_costs)
+  expect report_of(firmware, "tick", 600) == """
     PASS: tick meets its deadline
       Bound     569  cycles
       Deadline  600  cycles
@@ -128,7 +114,8 @@ test "each call is charged for its own limit" {
 }
 
 test "the longest chain wins, and names the calls that it begins with" {
-  expect report_of(three_sends, send_limits, "tick", 1100) == """
+  firmware = limited(three_sends, send_limits, example_costs)
+  expect report_of(firmware, "tick", 1100) == """
     PASS: tick meets its deadline
       Bound     1,032  cycles
       Deadline  1,100  cycles
@@ -198,7 +185,8 @@ test "the longest chain wins, and names the calls that it begins with" {
 }
 
 test "a chain that begins outside the routine has no effect" {
-  expect report_of(three_sends, send_limits, "send", 112) == """
+  firmware = limited(three_sends, send_limits, example_costs)
+  expect report_of(firmware, "send", 112) == """
     PASS: send meets its deadline
       Bound     112  cycles
       Deadline  112  cycles
@@ -241,7 +229,8 @@ test "a call's label may be a loop's own, or be inside one" {
     tick.next > poll.wait 5
     tick.again > poll.wait 0
     """
-  expect report_of(polling, limit_lines, "tick", 1000) == """
+  firmware = limited(polling, limit_lines, example_costs)
+  expect report_of(firmware, "tick", 1000) == """
     PASS: tick meets its deadline
       Bound       539  cycles
       Deadline  1,000  cycles
@@ -287,23 +276,23 @@ test "a call with several labels goes by the first that the table's chains use f
   text = "func tick\na: b: c: call g\nbeq r0, r0, c\nret\nfunc g\nx: beq r0, r0, x\ny: beq r0, r0, y\nret"
   (first, second) = each(("b", "a"), ("b", "c"), ("a", "c"))
   limit_lines = "tick.c 5\ntick.{first} > g.y 1\ntick.{second} > g.x 1"
-  expect part_names(report_of(text, limit_lines))
+  expect part_names(report_of(limited(text, limit_lines)))
     == ["tick", "tick.c", "tick.{first} > g", "tick.{first} > g.x", "tick.{first} > g.y"]
 }
 
 test "all of a named call's loops take its name, and a call below it may not" {
   text = "func tick\na: call g\nret\nfunc g\nx: beq r0, r0, x\ny: call h\nret\n"
     + "func h\nz: beq r0, r0, z\nret"
-  expect part_names(report_of(text, "tick.a > g.x 1\nh.z 1"))
+  expect part_names(report_of(limited(text, "tick.a > g.x 1\nh.z 1")))
     == ["tick", "tick.a > g", "tick.a > g.x", "h", "h.z"]
-  expect part_names(report_of(text, "g.x 1\ntick.a > g.y > h.z 1"))
+  expect part_names(report_of(limited(text, "g.x 1\ntick.a > g.y > h.z 1")))
     == ["tick", "tick.a > g", "tick.a > g.x", "tick.a > g.y > h", "tick.a > g.y > h.z"]
 }
 
 test "a shorter chain still applies inside a call that a longer one names" {
   text = "func tick\na: call g\nret\nfunc g\nb: call h\nret\n"
     + "func h\nx: beq r0, r0, x\ny: beq r0, r0, y\nret"
-  shown = report_of(text, "tick.a > g.b > h.x 2\ng.b > h.y 3\nh.x 9\nh.y 9")
+  shown = report_of(limited(text, "tick.a > g.b > h.x 2\ng.b > h.y 3\nh.x 9\nh.y 9"))
   expect shown.contains("2 repeats of tick.a > g.b > h.x")
   expect shown.contains("3 repeats of tick.a > g.b > h.y")
 }
@@ -319,7 +308,7 @@ test "a mistake in a chain is refused with its line, even where the routine does
       4,
     ),
   )
-  _ = report_of(text, limit_lines, each("tick", routine)) catch mistake {
+  _ = report_of(limited(text, limit_lines, example_costs), each("tick", routine)) catch mistake {
     expect mistake.line == line
     return
   }
@@ -329,13 +318,13 @@ test "a mistake in a chain is refused with its line, even where the routine does
 
 // What a report gives as its reasons for having no bound.
 fn reasons(text: Str, limit_lines: Str, routine: Str = "tick") -> List<Text> {
-  lines = report_of(text, limit_lines, routine).lines()
+  lines = report_of(limited(text, limit_lines), routine).lines()
   expect lines[0] == "FAIL: {routine} has no bound"
   lines[1..].map(line => "{line.trim()}")
 }
 
 test "each call that's left without a limit is listed" {
-  expect report_of(three_copies, "tick.status > copy.word 1") == """
+  expect report_of(limited(three_copies, "tick.status > copy.word 1")) == """
     FAIL: tick has no bound
       line 10: the loop copy.word has no limit for the call on line 5
       line 10: the loop copy.word has no limit for the call on line 7
@@ -351,7 +340,7 @@ test "it's the direct call that's listed, and only once" {
 }
 
 test "a loop needs no plain limit if every call is covered" {
-  expect report_of(three_sends, "send.header > copy.word 1\nsend.body > copy.word 2")
+  expect report_of(limited(three_sends, "send.header > copy.word 1\nsend.body > copy.word 2"))
     .starts_with("PASS")
 }
 
@@ -377,7 +366,8 @@ test "a limit on the wrong label is refused wherever it wins, and is listed once
       + "the one for g.x has to count every way back",
   ]
 
-  expect report_of(text, "g.x 1\nidle.d > g.other 1\nidle.d > g.inside 1").starts_with("PASS")
+  expect report_of(limited(text, "g.x 1\nidle.d > g.other 1\nidle.d > g.inside 1"))
+    .starts_with("PASS")
   expect reasons(text, "g.other 1\ntick.a > g.x 1\ntick.b > g.x 1\ntick.c > g.x 1")
     == [stray(7, "g.other", "g.x")]
 }
@@ -400,7 +390,7 @@ test "a limit that loses to a longer chain isn't ignored, if it may be for a sec
           bne  r4, r0, word
           ret
     """
-  expect report_of(text, "copy.row 7\ntick.log > copy.word 63\n", "tick", 1000)
+  expect report_of(limited(text, "copy.row 7\ntick.log > copy.word 63\n"), "tick", 1000)
     == "FAIL: tick has no bound\n  {stray(6, "copy.row", "copy.word")}\n"
 }
 
@@ -419,7 +409,8 @@ test "if the winner is on the loop's label, each other label that has a loser is
   strays = Set.of(longest_first).keys().filter(label => label != "x")
   match longest_first {
     [] => expect reasons(text, limit_lines) == [missing]
-    ["x", ..] if strays.is_empty() => expect report_of(text, limit_lines).starts_with("PASS")
+    ["x", ..] if strays.is_empty() =>
+      expect report_of(limited(text, limit_lines)).starts_with("PASS")
     ["x", ..] =>
       expect reasons(text, limit_lines) == strays.map(label => stray(8, "h.{label}", "h.x"))
     [winner, ..] =>
@@ -429,7 +420,7 @@ test "if the winner is on the loop's label, each other label that has a loser is
 
 test "a loser only matters after calls that the routine makes" {
   text = "func tick\na: call g\nret\nfunc idle\nb: call g\nret\nfunc g\nx: y: beq r0, r0, x\nret"
-  expect report_of(text, "tick.a > g.x 1\nidle.b > g.y 1").starts_with("PASS")
+  expect report_of(limited(text, "tick.a > g.x 1\nidle.b > g.y 1")).starts_with("PASS")
 }
 
 test "where no loop starts, each winner's label is listed once, inside a loop or outside" {

@@ -1,21 +1,39 @@
+// What the tests of several modules share.
 import ./assembly
 import ./costs
 import ./firmware { Firmware }
 import ./limits
+import ./report
 import ./samples { Sample }
+import ./source { Count }
+import ./verdict
 
-pub const cost_table = "nop 1\nli 1\nadd 1\nld 2\nmul 10\ndiv 100\nbeq 1 3\njmp 2\ncall 4\nret 5\n"
+// The instructions that tests add up by hand have costs that are easy to tell apart.
+const cost_table = "nop 1\nli 1\nadd 1\naddi 1\nld 2\nst 2\nmul 10\ndiv 100\n"
+  + "beq 1 3\nbne 1 3\njmp 2\ncall 4\nret 5\n"
 
-pub fn assembled(text: Str) -> Firmware { assembly.parse(text, costs.parse(cost_table)) }
+// The README's example has these, and so do the reports that the owner wrote out.
+pub const example_costs: Str = embed "../example/pivot.costs"
 
-pub fn limited(text: Str, limit_table: Str) -> Firmware {
-  var firmware = assembled(text)
-  limits.apply(limit_table, edit firmware)
+pub fn assembled(text: Str, cost_lines: Str = cost_table) -> Firmware {
+  assembly.parse(text, costs.parse(cost_lines))
+}
+
+pub fn limited(text: Str, limit_lines: Str, cost_lines: Str = cost_table) -> Firmware {
+  var firmware = assembled(text, cost_lines)
+  limits.apply(limit_lines, edit firmware)
   firmware
 }
 
 pub fn loaded(sample: Sample) -> Firmware {
-  var firmware = assembly.parse(sample.firmware_text, costs.parse(sample.costs_text))
-  limits.apply(sample.limits_text, edit firmware)
-  firmware
+  limited(sample.firmware_text, sample.limits_text, sample.costs_text)
+}
+
+pub fn report_of(firmware: Firmware, routine: Str = "tick", deadline: Count = 9000) -> Text {
+  position = firmware.by_name[routine]
+  report.render(firmware, position, deadline, verdict.judge(firmware, position, deadline))
+}
+
+pub fn printed(sample: Sample, deadline: Count = 0) -> Text {
+  report_of(loaded(sample), sample.routine_name(), deadline)
 }

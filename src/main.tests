@@ -654,7 +654,7 @@ fn run_sample(sample: Sample, deadline: Int) -> CommandResult {
   write_file("asm", sample.firmware_text)
   write_file("costs", sample.costs_text)
   write_file("limits", sample.limits_text)
-  routine = sample.functions[sample.routine].name
+  routine = sample.routine_name()
   run_command("asm {routine} --costs costs --limits limits --deadline {deadline}")
 }
 
@@ -693,7 +693,7 @@ fn check_missing_limits(seed: u64) {
     head = listing.steps[at]
     expect run_sample(without, Int.max_value()) == CommandResult {
       exit_code: 1,
-      stdout: "FAIL: {sample.functions[sample.routine].name} has no bound\n"
+      stdout: "FAIL: {sample.routine_name()} has no bound\n"
         + "  line {head.line}: the loop {listing.name}.{head.limit_label} has no limit\n",
     }
   }

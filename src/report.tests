@@ -1,15 +1,13 @@
-import ./helpers { loaded }
+import ./helpers { printed }
 import ./model
 import ./printed_route { number, words_in }
 import ./samples { ChainedLimit, Name, Sample }
 
 // Reads the numbers back from the text, as a person who checks the report would.
 fn check_printed_sums(sample: Sample, deadline: Count) {
-  firmware = loaded(sample)
-  text =
-    render(firmware, sample.routine, deadline, verdict.judge(firmware, sample.routine, deadline))
+  text = printed(sample, deadline)
   if not model.has_bound(sample, sample.routine) {
-    expect text.starts_with("FAIL: {sample.functions[sample.routine].name} has no bound\n  line ")
+    expect text.starts_with("FAIL: {sample.routine_name()} has no bound\n  line ")
     return
   }
 
@@ -54,11 +52,6 @@ test "the printed times never favor the routine" (bound: Count, deadline: Count,
   }
 }
 
-fn printed(sample: Sample) -> Text {
-  firmware = loaded(sample)
-  render(firmware, sample.routine, 0, verdict.judge(firmware, sample.routine, 0))
-}
-
 fn check_printed_route(seed: u64) {
   sample = samples.draw(seed)
   if not model.has_bound(sample, sample.routine) { return }
@@ -79,7 +72,7 @@ fn check_chains(seed: u64) -> Text? {
   sample = samples.draw(seed, has_chains: true)
   text = printed(sample)
   if not model.has_bound(sample, sample.routine) {
-    expect text.starts_with("FAIL: {sample.functions[sample.routine].name} has no bound\n  line ")
+    expect text.starts_with("FAIL: {sample.routine_name()} has no bound\n  line ")
     expect Set.of(text.lines()).size == text.lines().size and not text.has('>')
     return none
   }

@@ -124,6 +124,8 @@ pub fn draw(seed: u64, has_chains: Bool = false) -> Sample {
   }
 }
 
+pub fn Sample.routine_name(self) -> Str { @functions[@routine].name }
+
 pub fn Sample.without_limit(self, function: Int, at: Int) -> Sample {
   var functions = copy @functions, rng = random.new(0)
   edit step = functions[function].steps[at]
