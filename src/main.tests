@@ -1,23 +1,29 @@
 // These tests run the real main on a simulated machine.
 import server/scenarios { CommandResult, run_command, start_command, write_file }
+import ./helpers { example_costs }
 import ./model
 import ./printed_route
 import ./samples { Sample }
 
 const pivot_asm: [u8] = embed "../example/pivot.asm"
-const pivot_costs: [u8] = embed "../example/pivot.costs"
 const pivot_limits: [u8] = embed "../example/pivot.limits"
 const pivot_report: [u8] = embed "../example/pivot.report"
 
+// The machine starts with the example's three files.
 fn with_example(scene: fn()) {
-  files: List<(Str, [u8])> = [("asm", pivot_asm), ("costs", pivot_costs), ("limits", pivot_limits)]
+  files: List<(Str, [u8])> = [
+    ("asm", pivot_asm),
+    ("costs", example_costs),
+    ("limits", pivot_limits),
+  ]
   scenarios.run(main, autostart: false, files: files, scene)
 }
 
+// The machine starts with no files, and `run_on` writes them.
 fn with_command(scene: fn()) { scenarios.run(main, autostart: false, scene) }
 
 // Without any limits, the command isn't given `--limits`.
-data Files { asm: Str, costs: [u8] = pivot_costs, limits: Str? = none }
+data Files { asm: Str, costs: Str = example_costs, limits: Str? = none }
 
 // `arguments` are the routine, and the options that don't name a file.
 fn run_on(files: Files, arguments: Str) -> CommandResult {
@@ -28,8 +34,8 @@ fn run_on(files: Files, arguments: Str) -> CommandResult {
   run_command("asm {arguments} --costs costs --limits limits")
 }
 
-fn check_towers(deadline: Int) -> CommandResult {
-  run_command("asm check_towers --costs costs --limits limits --deadline {deadline}")
+fn check_towers(options: Str) -> CommandResult {
+  run_command("asm check_towers --costs costs --limits limits {options}")
 }
 
 // By hand: a reading takes 3 + 5 * 6 + 4 + 5 = 42, so read_angle takes 5 + 3 * 45 + 43 + 6 = 189.
@@ -37,7 +43,7 @@ fn check_towers(deadline: Int) -> CommandResult {
 // 2 + 7 * 240 + 238 + 4 = 1,924.
 test "a routine passes at its bound, and fails a cycle below it" with scenarios {
   with_example(() => {
-    exact = check_towers(1924)
+    exact = check_towers("--deadline 1924")
     expect exact.exit_code == 0 and exact.stderr == ""
     expect exact.stdout.starts_with("""
       PASS: check_towers meets its deadline
@@ -46,7 +52,7 @@ test "a routine passes at its bound, and fails a cycle below it" with scenarios 
         Margin        0  cycles
       """)
 
-    late = check_towers(1923)
+    late = check_towers("--deadline 1923")
     expect late.exit_code == 1 and late.stderr == ""
     expect late.stdout.starts_with("""
       FAIL: check_towers can miss its deadline
@@ -59,12 +65,8 @@ test "a routine passes at its bound, and fails a cycle below it" with scenarios 
 
 test "the example's whole report" with scenarios {
   with_example(() => {
-    expect check_towers(2000) == CommandResult { stdout: pivot_report.utf8_lossy() }
+    expect check_towers("--deadline 2000") == CommandResult { stdout: pivot_report.utf8_lossy() }
   })
-}
-
-fn check_towers_with(options: Str) -> CommandResult {
-  run_command("asm check_towers --costs costs --limits limits {options}")
 }
 
 test "a clock adds times to the three rows at the top, and changes nothing else" with scenarios {
@@ -76,7 +78,7 @@ test "a clock adds times to the three rows at the top, and changes nothing else"
         Margin       76  cycles    9.5  us
       """
     rest = pivot_report.utf8_lossy().cut_text("\n\n").1 else panic("a report has sections")
-    expect check_towers_with("--clock 8MHz --deadline 2000")
+    expect check_towers("--clock 8MHz --deadline 2000")
       == CommandResult { stdout: "{top}\n\n{rest}" }
 
     no_limits = "asm check_towers --costs costs --deadline 2000"
@@ -86,7 +88,7 @@ test "a clock adds times to the three rows at the top, and changes nothing else"
 
 test "a routine that's late by less than a tenth of a microsecond shows it" with scenarios {
   with_example(() => {
-    late = check_towers_with("--clock 100MHz --deadline 1923")
+    late = check_towers("--clock 100MHz --deadline 1923")
     expect late.exit_code == 1
     expect late.stdout.starts_with("""
       FAIL: check_towers can miss its deadline
@@ -110,7 +112,7 @@ test "a bad clock is refused by name, even if there's no bound" with scenarios {
 test "a routine that misses a time by part of a cycle fails" with scenarios {
   (time, exit_code) = each(("260.959201388us", 1), ("0.26095ms", 1), ("260.959201389us", 0))
   with_example(() => {
-    expect check_towers_with("--clock 7372800Hz --deadline {time}").exit_code == exit_code
+    expect check_towers("--clock 7372800Hz --deadline {time}").exit_code == exit_code
   })
 }
 
@@ -148,20 +150,13 @@ const copy_words_details = """
 
   """
 
-fn check_copy_words(options: Str) -> CommandResult {
-  write_file("asm", copy_words)
-  write_file("costs", "li 1\naddi 1\nld 2\nst 2\ncall 4\nret 4\nbne 1 3\n")
-  write_file("limits", "copy.word 63\n")
-  run_command("asm tick --costs costs --limits limits {options}")
-}
-
 fn expect_top(options: Str, exit_code: u8, top: Str) {
-  expect check_copy_words(options)
+  expect run_on(Files { asm: copy_words, limits: "copy.word 63" }, "tick {options}")
     == CommandResult { exit_code, stdout: "{top}\n\n{copy_words_details}" }
 }
 
 test "with a clock, the deadline may be a time in any unit, or cycles" with scenarios {
-  with_example(() => {
+  with_command(() => {
     expect_top("--clock 2MHz --deadline 300us", 0, """
       PASS: tick meets its deadline
         Bound     523  cycles  261.5  us
@@ -199,8 +194,9 @@ test "a mistake in a time or a rate names its option" with scenarios {
       "--deadline has to be an integer, or a time such as 250us, 0.25ms or 1s",
     ),
   )
-  with_example(() => {
-    expect check_copy_words(options) == refusal("{message} (see --help)")
+  with_command(() => {
+    expect run_on(Files { asm: copy_words, limits: "copy.word 63" }, "tick {options}")
+      == refusal("{message} (see --help)")
   })
 }
 
@@ -222,29 +218,27 @@ test "loops without limits prevent a pass, whatever the deadline" with scenarios
   })
 }
 
-fn expect_no_bound(body: Str, reason: Str) {
-  write_file("asm", "func f\n{body}")
-  write_file("limits", "f.a {Int.max_value()}")
-  expect run_command("asm f --costs costs --limits limits --deadline 99")
-    == CommandResult { exit_code: 1, stdout: "FAIL: f has no bound\n  {reason}\n" }
-}
-
 test "each other reason for having no bound is explained" with scenarios {
-  with_example(() => {
-    expect_no_bound("a: jmp a", "line 2: the loop f.a has no way out")
-    expect_no_bound(
+  (body, reason) = each(
+    ("a: jmp a", "line 2: the loop f.a has no way out"),
+    (
       "a: call f\nret",
       "line 2: f calls f recursively\n  line 2: no loop starts at f.a, so its limit can't apply",
-    )
-    expect_no_bound("a: beq r0, r1, a\nret", "line 2: a path through f takes 2^63 cycles or more")
-    expect_no_bound(
+    ),
+    ("a: beq r0, r1, a\nret", "line 2: a path through f takes 2^63 cycles or more"),
+    (
       "beq r0, r1, a\nb: nop\na: beq r0, r1, b\nret",
       "line 4: the loop f.a can also be entered in its middle, so no limit applies",
-    )
-    expect_no_bound(
+    ),
+    (
       "b: a: beq r0, r1, a\nbeq r0, r1, b\nret",
       "line 2: two loops start at f.a; put a nop between their labels, and limit each",
-    )
+    ),
+  )
+  files = Files { asm: "func f\n{body}", limits: "f.a {Int.max_value()}" }
+  with_command(() => {
+    expect run_on(files, "f --deadline 99")
+      == CommandResult { exit_code: 1, stdout: "FAIL: f has no bound\n  {reason}\n" }
   })
 }
 
@@ -261,18 +255,17 @@ const towers = """
   """
 
 test "a loop can't borrow the limit of another label on its instruction" with scenarios {
-  with_example(() => {
-    write_file("asm", towers)
-    write_file("limits", "f.next_tower 2\nf.more 2")
-    expect run_command("asm f --costs costs --limits limits --deadline 99") == CommandResult {
+  borrowed = Files { asm: towers, limits: "f.next_tower 2\nf.more 2" }
+  own = Files { asm: towers, limits: "f.wait 50\nf.more 2" }
+  with_command(() => {
+    expect run_on(borrowed, "f --deadline 99") == CommandResult {
       exit_code: 1,
       stdout: "FAIL: f has no bound\n"
         + "  line 4: the loop f.wait has no limit; the one for f.next_tower doesn't apply to it\n",
     }
 
-    write_file("limits", "f.wait 50\nf.more 2")
-    expect run_command("asm f --costs costs --limits limits --deadline 623").exit_code == 0
-    expect run_command("asm f --costs costs --limits limits --deadline 622").exit_code == 1
+    expect run_on(own, "f --deadline 623").exit_code == 0
+    expect run_on(own, "f --deadline 622").exit_code == 1
   })
 }
 
@@ -289,10 +282,9 @@ const entered_inside = """
   """
 
 test "a limit inside a loop isn't dropped without a word" with scenarios {
-  with_example(() => {
-    write_file("asm", entered_inside)
-    write_file("limits", "f.inner 4\nf.outer 4")
-    expect run_command("asm f --costs costs --limits limits --deadline 150") == CommandResult {
+  files = Files { asm: entered_inside, limits: "f.inner 4\nf.outer 4" }
+  with_command(() => {
+    expect run_on(files, "f --deadline 150") == CommandResult {
       exit_code: 1,
       stdout: "FAIL: f has no bound\n  line 4: no loop starts at f.outer, so its limit can't apply; "
         + "the one for f.inner has to count every way back\n",
@@ -317,12 +309,6 @@ const two_copies = """
   rest:   ret
   """
 
-fn check_two_copies(limit_lines: Str, routine: Str = "tick") -> CommandResult {
-  write_file("asm", two_copies)
-  write_file("limits", limit_lines)
-  run_command("asm {routine} --costs costs --limits limits --deadline 200")
-}
-
 test "a limit outside every loop prevents a bound, and is listed with its line" with scenarios {
   at_start = "  line 6: no loop starts at copy.start, so its limit can't apply\n"
   at_done = "  line 11: no loop starts at copy.done, so its limit can't apply\n"
@@ -342,83 +328,85 @@ test "a limit outside every loop prevents a bound, and is listed with its line" 
         + "the one for copy.word has to count every way back\n",
     ),
   )
-  with_example(() => {
-    expect check_two_copies(limit_lines)
+  with_command(() => {
+    expect run_on(Files { asm: two_copies, limits: limit_lines }, "tick --deadline 200")
       == CommandResult { exit_code: 1, stdout: "FAIL: tick has no bound\n{reasons}" }
   })
 }
 
 test "a limit does nothing if the routine doesn't go through its whole chain" with scenarios {
-  with_example(() => {
-    expect check_two_copies("copy.word 1\ntick.log > copy.start 63\ntick.status 3", "copy")
-      == CommandResult {
-        stdout: """
-          PASS: copy meets its deadline
-            Bound      19  cycles
-            Deadline  200  cycles
-            Margin    181  cycles
+  limit_lines = "copy.word 1\ntick.log > copy.start 63\ntick.status 3"
+  files = Files { asm: two_copies, limits: limit_lines }
+  with_command(() => {
+    expect run_on(files, "copy --deadline 200") == CommandResult {
+      stdout: """
+        PASS: copy meets its deadline
+          Bound      19  cycles
+          Deadline  200  cycles
+          Margin    181  cycles
 
-          Costliest route
-            One call of copy: 19 cycles
-               1  line 6
-               8  1 repeat of copy.word, at 8 each
-              10  lines 7-11, returning
-            One repeat of copy.word: 8 cycles
-               8  lines 7-10, jumping to word
+        Costliest route
+          One call of copy: 19 cycles
+             1  line 6
+             8  1 repeat of copy.word, at 8 each
+            10  lines 7-11, returning
+          One repeat of copy.word: 8 cycles
+             8  lines 7-10, jumping to word
 
-          Breakdown
-            Part       Runs  Own cycles  Total
-            copy          1          11     11
-            copy.word     1           8      8
-            Bound                           19
+        Breakdown
+          Part       Runs  Own cycles  Total
+          copy          1          11     11
+          copy.word     1           8      8
+          Bound                           19
 
-          """,
-      }
+        """,
+    }
   })
 }
 
 test "a limit does nothing if the routine can't reach its instruction" with scenarios {
-  with_example(() => {
-    expect check_two_copies("copy.word 1\ntick.log > copy.word 63\ncopy.spare 5\nidle.rest 5")
-      == CommandResult {
-        exit_code: 1,
-        stdout: """
-          FAIL: tick can miss its deadline
-            Bound      546  cycles
-            Deadline   200  cycles
-            Margin    -346  cycles
+  limit_lines = "copy.word 1\ntick.log > copy.word 63\ncopy.spare 5\nidle.rest 5"
+  files = Files { asm: two_copies, limits: limit_lines }
+  with_command(() => {
+    expect run_on(files, "tick --deadline 200") == CommandResult {
+      exit_code: 1,
+      stdout: """
+        FAIL: tick can miss its deadline
+          Bound      546  cycles
+          Deadline   200  cycles
+          Margin    -346  cycles
 
-          Costliest route
-            One call of tick: 546 cycles
-                4  line 2
-               19  inside copy
-                4  line 3
-              515  inside tick.log > copy
-                4  line 4, returning
-            One call of tick.log > copy: 515 cycles
-                1  line 6
-              504  63 repeats of tick.log > copy.word, at 8 each
-               10  lines 7-11, returning
-            One repeat of tick.log > copy.word: 8 cycles
-                8  lines 7-10, jumping to word
-            One call of copy: 19 cycles
-                1  line 6
-                8  1 repeat of copy.word, at 8 each
-               10  lines 7-11, returning
-            One repeat of copy.word: 8 cycles
-                8  lines 7-10, jumping to word
+        Costliest route
+          One call of tick: 546 cycles
+              4  line 2
+             19  inside copy
+              4  line 3
+            515  inside tick.log > copy
+              4  line 4, returning
+          One call of tick.log > copy: 515 cycles
+              1  line 6
+            504  63 repeats of tick.log > copy.word, at 8 each
+             10  lines 7-11, returning
+          One repeat of tick.log > copy.word: 8 cycles
+              8  lines 7-10, jumping to word
+          One call of copy: 19 cycles
+              1  line 6
+              8  1 repeat of copy.word, at 8 each
+             10  lines 7-11, returning
+          One repeat of copy.word: 8 cycles
+              8  lines 7-10, jumping to word
 
-          Breakdown
-            Part                  Runs  Own cycles  Total
-            tick                     1          12     12
-            tick.log > copy          1          11     11
-            tick.log > copy.word    63           8    504
-            copy                     1          11     11
-            copy.word                1           8      8
-            Bound                                     546
+        Breakdown
+          Part                  Runs  Own cycles  Total
+          tick                     1          12     12
+          tick.log > copy          1          11     11
+          tick.log > copy.word    63           8    504
+          copy                     1          11     11
+          copy.word                1           8      8
+          Bound                                     546
 
-          """,
-      }
+        """,
+    }
   })
 }
 
@@ -650,24 +638,20 @@ test "a call goes by its first label in the table, whatever the file's line endi
   })
 }
 
-fn run_sample(sample: Sample, deadline: Int) -> CommandResult {
-  write_file("asm", sample.firmware_text)
-  write_file("costs", sample.costs_text)
-  write_file("limits", sample.limits_text)
-  routine = sample.routine_name()
-  run_command("asm {routine} --costs costs --limits limits --deadline {deadline}")
+fn Files.of(sample: Sample) -> Files {
+  Files { asm: sample.firmware_text, costs: sample.costs_text, limits: sample.limits_text }
 }
 
 fn check_command(sample: Sample) {
   if not model.has_bound(sample, sample.routine) {
-    refused = run_sample(sample, Int.max_value())
+    refused = run_on(Files.of(sample), "{sample.routine_name()} --deadline {Int.max_value()}")
     expect refused.exit_code == 1 and refused.stdout.starts_with("FAIL") and refused.stderr == ""
     return
   }
 
   bound = model.longest(sample, sample.routine)
   for (deadline, exit_code, word) in [(bound, 0, "PASS"), (bound - 1, 1, "FAIL")] {
-    result = run_sample(sample, deadline)
+    result = run_on(Files.of(sample), "{sample.routine_name()} --deadline {deadline}")
     expect result.exit_code == exit_code and result.stdout.starts_with(word) and result.stderr == ""
     printed_route.check(sample, result.stdout, bound)
   }
@@ -676,11 +660,7 @@ fn check_command(sample: Sample) {
 test "random firmware passes at the model's bound, and fails a cycle below it" with scenarios {
   set_time_limit(120s)
   has_chains = each(false, true)
-  scenarios.run(
-    main,
-    autostart: false,
-    () => for seed in 0..200 { check_command(samples.draw(u64(seed), has_chains)) },
-  )
+  with_command(() => for seed in 0..200 { check_command(samples.draw(u64(seed), has_chains)) })
 }
 
 // Takes away one limit at a time, from firmware that passes.
@@ -691,21 +671,18 @@ fn check_missing_limits(seed: u64) {
     without = sample.without_limit(function, at)
     listing = sample.functions[function]
     head = listing.steps[at]
-    expect run_sample(without, Int.max_value()) == CommandResult {
-      exit_code: 1,
-      stdout: "FAIL: {sample.routine_name()} has no bound\n"
-        + "  line {head.line}: the loop {listing.name}.{head.limit_label} has no limit\n",
-    }
+    expect run_on(Files.of(without), "{without.routine_name()} --deadline {Int.max_value()}")
+      == CommandResult {
+        exit_code: 1,
+        stdout: "FAIL: {sample.routine_name()} has no bound\n"
+          + "  line {head.line}: the loop {listing.name}.{head.limit_label} has no limit\n",
+      }
   }
 }
 
 test "any one loop without its limit prevents a pass, and is named" with scenarios {
   set_time_limit(120s)
-  scenarios.run(
-    main,
-    autostart: false,
-    () => for seed in 0..300 { check_missing_limits(u64(seed)) },
-  )
+  with_command(() => for seed in 0..300 { check_missing_limits(u64(seed)) })
 }
 
 fn refusal(message: Str) -> CommandResult {
@@ -718,11 +695,11 @@ test "a mistake is reported with its file and line" with scenarios {
       == refusal("asm: there's no function 'towers'")
     expect run_command("asm f --costs gone --deadline 9") == refusal("gone: no such file or folder")
     write_file("limits", "\nread_angle.wiat 5")
-    expect check_towers(9) == refusal("limits:2: read_angle has no label 'wiat'")
+    expect check_towers("--deadline 9") == refusal("limits:2: read_angle has no label 'wiat'")
     write_file("asm", "func f\n\u{1b}[2J")
-    expect check_towers(9) == refusal("asm:2: there's no instruction '\\x1b[2J'")
+    expect check_towers("--deadline 9") == refusal("asm:2: there's no instruction '\\x1b[2J'")
     write_file("costs", "nop")
-    expect check_towers(9) == refusal("costs:1: expected 'nop CYCLES'")
+    expect check_towers("--deadline 9") == refusal("costs:1: expected 'nop CYCLES'")
   })
 }
 
@@ -754,9 +731,7 @@ const bad_lines: List<(Str, Str)> = [
 // Puts a bad line among good ones, where the routine may not even reach it.
 test "a mistake anywhere in random files is refused with its line" (seed: u64, place: u16)
     with scenarios {
-  scenarios.run(
-    main,
-    autostart: false,
+  with_command(
     () => for (name, bad_line) in bad_lines {
       var sample = samples.draw(seed)
       steps = sample.functions.flat_map(function => function.steps)
@@ -770,10 +745,10 @@ test "a mistake anywhere in random files is refused with its line" (seed: u64, p
       at = if name == "asm" { steps[place % steps.size].line - 1 } else { 1 + place % lines.size }
       lines.insert(at, bad_line)
       text = lines.join("\n")
-      result = run_sample(sample, Int.max_value())
+      result = run_on(Files.of(sample), "{sample.routine_name()} --deadline {Int.max_value()}")
       expect result.exit_code == 2 and result.stdout == ""
       expect result.stderr.starts_with("longest-time: {name}:{at + 1}: ")
-    },
+    }
   )
 }
 
@@ -781,21 +756,20 @@ test "a file that isn't UTF-8 is refused with its line" with scenarios {
   name = each("asm", "costs", "limits")
   with_example(() => {
     write_file(name, concat(["; 90°\r\n\n; 90", [0xb0], "\n"]))
-    expect check_towers(9) == refusal("{name}:3: this line isn't UTF-8")
+    expect check_towers("--deadline 9") == refusal("{name}:3: this line isn't UTF-8")
   })
 }
 
 test "a comment can't hide an instruction behind a carriage return" with scenarios {
-  with_example(() => {
-    write_file("asm", "func f\r\nnop ; Wait.\rdiv r1, r1, r1\r\nret\r\n")
-    expect run_command("asm f --costs costs --deadline 9")
+  hidden = each(
+    "func f\r\nnop ; Wait.\rdiv r1, r1, r1\r\nret\r\n",
+    "func f\n  nop  ; Wait.\r  div  r1, r1, r1\n  ret\n",
+  )
+  harmless = "func f\r\r\nnop ; Wait.\r\nret\r"
+  with_command(() => {
+    expect run_on(Files { asm: hidden }, "f --deadline 9")
       == refusal("asm:2: a line has to end with LF or CR LF, and not CR")
-    expect run_on(
-      Files { asm: "func tick\n  nop  ; Wait.\r  div  r1, r1, r1\n  ret\n" },
-      "tick --deadline 9",
-    ) == refusal("asm:2: a line has to end with LF or CR LF, and not CR")
-    write_file("asm", "func f\r\r\nnop ; Wait.\r\nret\r")
-    expect run_command("asm f --costs costs --deadline 9").exit_code == 0
+    expect run_on(Files { asm: harmless }, "f --deadline 9").exit_code == 0
   })
 }
 
@@ -824,7 +798,7 @@ test "a damaged input gives a report or a refusal, and never a crash" (position:
     at = Int(position) % input.size
     if new_byte is some(byte) { input[at] = byte } else { input.truncate(at) }
     write_file(name, input)
-    result = check_towers(2000)
+    result = check_towers("--deadline 2000")
     match result.exit_code {
       0 => expect result.stdout.starts_with("PASS") and result.stderr == ""
       1 => expect result.stdout.starts_with("FAIL") and result.stderr == ""
