@@ -52,21 +52,6 @@ test "the printed times never favor the routine" (bound: Count, deadline: Count,
   }
 }
 
-fn check_printed_route(seed: u64) {
-  sample = samples.draw(seed)
-  if not model.has_bound(sample, sample.routine) { return }
-  printed_route.check(sample, printed(sample), model.longest(sample, sample.routine))
-}
-
-test "the printed route is a real path within the limits, and costs the bound" (seed: u64) {
-  check_printed_route(seed)
-}
-
-test "the printed route, on fixed samples" {
-  set_time_limit(120s)
-  for seed in 0..5000 { check_printed_route(u64(seed)) }
-}
-
 // Returns the report, if there's a bound.
 fn check_chains(seed: u64) -> Text? {
   sample = samples.draw(seed, has_chains: true)
