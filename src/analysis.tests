@@ -1,22 +1,9 @@
-import ./helpers { limited, loaded }
+import ./helpers { loaded, outcome }
 import ./model
 import ./processor { Opcode }
 import ./samples
 
-// Analyzes the first function. The costs are: nop 1, beq 1 or 3 if taken, jmp 2, call 4 and ret 5.
-fn outcome(text: Str, limits: Str = "") -> Text {
-  firmware = limited(text, limits)
-  analysis = analyze(firmware, 0) catch e {
-    return e.obstacles
-      .map(each => {
-        reason = "{each.reason}"
-        "{reason.cut('(').0} at {firmware.functions[each.function].code[each.at].line}"
-      })
-      .join(", ")
-  }
-
-  "{analysis.bound}"
-}
+// The costs are: nop 1, beq 1 or 3 if taken, jmp 2, call 4 and ret 5.
 
 test "a call costs its own cycles and the callee's bound, each time that it's made" {
   text = "func f\na: call g\nbeq r0, r0, a\ncall g\nret\nfunc g\nb: beq r0, r0, b\nret"
@@ -87,24 +74,6 @@ test "one loop can go back by falling through, if it has one label or no other w
   expect outcome(one_label, "f.a 2") == "{2 + 2 * 6 + 1 + 5}"
   one_way = "func f\njmp b\nbody: nop\nb: a: beq r0, r0, body\nret"
   expect outcome(one_way, "f.a 2") == "{2 + 2 * 4 + 1 + 5}"
-}
-
-test "a loop's limit goes on the label that it jumps back up to, or else on its last label" {
-  upward = "func f\na: b: beq r0, r0, a\nret"
-  expect outcome(upward, "f.a 2") == "{2 * 3 + 1 + 5}"
-  expect outcome(upward, "f.b 2") == "limit_on_other_label at 2"
-  from_above = "func f\njmp test\nbody: jmp end\nend: test: beq r0, r0, body\nret"
-  expect outcome(from_above, "f.test 2") == "{2 + 2 * 5 + 1 + 5}"
-  expect outcome(from_above, "f.end 2") == "limit_on_other_label at 4"
-}
-
-test "a limit where no loop starts prevents a bound, unless it can't be reached" {
-  text = "func f\nbefore: jmp test\nbody: nop\ntest: beq r0, r0, body\nafter: ret\ndead: jmp dead"
-  expect outcome(text, "f.body 2") == "stray_limit_in_loop at 3, no_limit at 4"
-  expect outcome(text, "f.body 2\nf.test 2") == "stray_limit_in_loop at 3"
-  expect outcome(text, "f.test 2\nf.before 9\nf.after 9\nf.dead 9")
-    == "stray_limit at 2, stray_limit at 5"
-  expect outcome(text, "f.test 2\nf.dead 9") == "{2 + 2 * 4 + 1 + 5}"
 }
 
 expect outcome("func f\ncall f\nret") == "recursion at 2"

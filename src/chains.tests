@@ -1,5 +1,5 @@
 // Limits that depend on the call that reaches a loop, as the report shows them.
-import ./helpers { example_costs, limited, report_of }
+import ./helpers { example_costs, limited, reasons, report_of }
 
 const three_copies = """
   func tick
@@ -316,13 +316,6 @@ test "a mistake in a chain is refused with its line, even where the routine does
   panic("the mistake was accepted")
 }
 
-// What a report gives as its reasons for having no bound.
-fn reasons(text: Str, limit_lines: Str, routine: Str = "tick") -> List<Text> {
-  lines = report_of(limited(text, limit_lines), routine).lines()
-  expect lines[0] == "FAIL: {routine} has no bound"
-  lines[1..].map(line => "{line.trim()}")
-}
-
 test "each call that's left without a limit is listed" {
   expect report_of(limited(three_copies, "tick.status > copy.word 1")) == """
     FAIL: tick has no bound
@@ -352,107 +345,6 @@ test "the routine's own loop, and one with no limit anywhere, just have no limit
     "line 6: the loop g.x has no limit",
     "line 7: the loop g.y has no limit for the call on line 3",
   ]
-}
-
-test "a limit on the wrong label is refused wherever it wins, and is listed once" {
-  text = "func tick\na: call g\nb: call g\nc: call g\nret\n"
-    + "func g\nx: other: nop\ninside: beq r0, r0, x\nret\nfunc idle\nd: call g\nret"
-  wrong = "line 7: the loop g.x has no limit; the one for g.other doesn't apply to it"
-  expect reasons(text, "g.x 1\ntick.a > g.other 1\ntick.b > g.other 2") == [wrong]
-  expect reasons(text, "tick.a > g.x 1\ntick.c > g.other 1")
-    == [wrong, "line 7: the loop g.x has no limit for the call on line 3"]
-  expect reasons(text, "g.x 1\ntick.a > g.inside 1\ntick.b > g.inside 2") == [
-    "line 8: no loop starts at g.inside, so its limit can't apply; "
-      + "the one for g.x has to count every way back",
-  ]
-
-  expect report_of(limited(text, "g.x 1\nidle.d > g.other 1\nidle.d > g.inside 1"))
-    .starts_with("PASS")
-  expect reasons(text, "g.other 1\ntick.a > g.x 1\ntick.b > g.x 1\ntick.c > g.x 1")
-    == [stray(7, "g.other", "g.x")]
-}
-
-fn stray(line: Int, name: Str, loop_name: Str) -> Text {
-  "line {line}: no loop starts at {name}, so its limit can't apply; "
-    + "the one for {loop_name} has to count every way back"
-}
-
-test "a limit that loses to a longer chain isn't ignored, if it may be for a second loop" {
-  text = """
-    func tick
-    log:  call copy
-          ret
-    func copy
-    row:
-    word: ld   r2, r3, 0
-          bne  r1, r0, word
-          addi r4, r4, -1
-          bne  r4, r0, word
-          ret
-    """
-  expect report_of(limited(text, "copy.row 7\ntick.log > copy.word 63\n"), "tick", 1000)
-    == "FAIL: tick has no bound\n  {stray(6, "copy.row", "copy.word")}\n"
-}
-
-// Three limits can apply, and each is left out or is on one of the instruction's labels.
-test "if the winner is on the loop's label, each other label that has a loser is listed once" {
-  text = "func tick\na: call g\nret\nfunc g\nb: call h\nret\nfunc h\nx: y: z: beq r0, r0, x\nret"
-  var limit_lines = "", longest_first = List<Str>()
-  for chain in ["tick.a > g.b > ", "g.b > ", ""] {
-    label = each("", "x", "y", "z")
-    if label == "" { continue }
-    limit_lines += "{chain}h.{label} 1\n"
-    longest_first.push(label)
-  }
-
-  missing = "line 8: the loop h.x has no limit"
-  strays = Set.of(longest_first).keys().filter(label => label != "x")
-  match longest_first {
-    [] => expect reasons(text, limit_lines) == [missing]
-    ["x", ..] if strays.is_empty() =>
-      expect report_of(limited(text, limit_lines)).starts_with("PASS")
-    ["x", ..] =>
-      expect reasons(text, limit_lines) == strays.map(label => stray(8, "h.{label}", "h.x"))
-    [winner, ..] =>
-      expect reasons(text, limit_lines) == ["{missing}; the one for h.{winner} doesn't apply to it"]
-  }
-}
-
-test "a loser only matters after calls that the routine makes" {
-  text = "func tick\na: call g\nret\nfunc idle\nb: call g\nret\nfunc g\nx: y: beq r0, r0, x\nret"
-  expect report_of(limited(text, "tick.a > g.x 1\nidle.b > g.y 1")).starts_with("PASS")
-}
-
-test "where no loop starts, each winner's label is listed once, inside a loop or outside" {
-  (body, advice) = each(
-    ("x: nop\nm: n: beq r0, r0, x\nret", "; the one for g.x has to count every way back"),
-    ("x: beq r0, r0, x\nm: n: ret", ""),
-  )
-  text = "func tick\na: call g\nb: call g\nret\nfunc g\n{body}"
-  (limit_lines, labels) = each(
-    ("tick.a > g.m 1\ntick.b > g.m 2", "m"),
-    ("tick.a > g.m 1\ntick.b > g.m 2\ng.n 3", "m"),
-    ("tick.a > g.m 1\ng.n 3", "m n"),
-  )
-  expect reasons(text, "g.x 1\n{limit_lines}") == labels.words()
-    .map(label => "line 7: no loop starts at g.{label}, so its limit can't apply{advice}")
-}
-
-test "such a limit isn't listed while a loop of its function has more than one way in" {
-  text = "func tick\nbefore: beq r0, r0, x\ny: nop\nx: beq r0, r0, y\nret"
-  expect reasons(text, "tick.before 1")
-    == ["line 4: the loop tick.x can also be entered in its middle, so no limit applies"]
-}
-
-test "a loser isn't listed for a loop that's refused anyway" {
-  (body, reason) = each(
-    ("y: x: jmp x", "line 5: the loop g.x has no way out"),
-    (
-      "y: x: beq r0, r0, x\nbeq r0, r0, y\nret",
-      "line 5: two loops start at g.x; put a nop between their labels, and limit each",
-    ),
-  )
-  expect reasons("func tick\na: call g\nret\nfunc g\n{body}", "g.y 1\ntick.a > g.x 1") == [reason]
 }
 
 test "each other reason is listed once, with plain names" {

@@ -1,4 +1,5 @@
 // What the tests of several modules share.
+import ./analysis
 import ./assembly
 import ./costs
 import ./firmware { Firmware }
@@ -36,4 +37,26 @@ pub fn report_of(firmware: Firmware, routine: Str = "tick", deadline: Count = 90
 
 pub fn printed(sample: Sample, deadline: Count = 0) -> Text {
   report_of(loaded(sample), sample.routine_name(), deadline)
+}
+
+// The first function's bound, or else each of its obstacles, as in "no_limit at 2".
+pub fn outcome(text: Str, limit_lines: Str = "") -> Text {
+  firmware = limited(text, limit_lines)
+  timed = analysis.analyze(firmware, 0) catch e {
+    return e.obstacles
+      .map(each => {
+        reason = "{each.reason}"
+        "{reason.cut('(').0} at {firmware.functions[each.function].code[each.at].line}"
+      })
+      .join(", ")
+  }
+
+  "{timed.bound}"
+}
+
+// What a report gives as its reasons for having no bound.
+pub fn reasons(text: Str, limit_lines: Str, routine: Str = "tick") -> List<Text> {
+  lines = report_of(limited(text, limit_lines), routine).lines()
+  expect lines[0] == "FAIL: {routine} has no bound"
+  lines[1..].map(line => "{line.trim()}")
 }

@@ -1,4 +1,4 @@
-// These tests run the real main on a simulated machine.
+// These tests run the real main on a simulated machine. Those of other files do so by `run_on`.
 import server/scenarios { CommandResult, run_command, start_command, write_file }
 import ./helpers { example_costs }
 import ./model
@@ -20,13 +20,13 @@ fn with_example(scene: fn()) {
 }
 
 // The machine starts with no files, and `run_on` writes them.
-fn with_command(scene: fn()) { scenarios.run(main, autostart: false, scene) }
+pub fn with_command(scene: fn()) { scenarios.run(main, autostart: false, scene) }
 
 // Without any limits, the command isn't given `--limits`.
-data Files { asm: Str, costs: Str = example_costs, limits: Str? = none }
+pub data Files { asm: Str, costs: Str = example_costs, limits: Str? = none }
 
 // `arguments` are the routine, and the options that don't name a file.
-fn run_on(files: Files, arguments: Str) -> CommandResult {
+pub fn run_on(files: Files, arguments: Str) -> CommandResult {
   write_file("asm", files.asm)
   write_file("costs", files.costs)
   limits = files.limits else return run_command("asm {arguments} --costs costs")
@@ -242,174 +242,6 @@ test "each other reason for having no bound is explained" with scenarios {
   })
 }
 
-// The loop over the towers is entered at `more`, and its body begins with the loop at `wait`.
-const towers = """
-  func f
-    jmp more
-  next_tower:
-  wait: inp r1, 0x12
-    beq r1, r0, wait
-    addi r2, r2, 1
-  more: blt r2, r3, next_tower
-    ret
-  """
-
-test "a loop can't borrow the limit of another label on its instruction" with scenarios {
-  borrowed = Files { asm: towers, limits: "f.next_tower 2\nf.more 2" }
-  own = Files { asm: towers, limits: "f.wait 50\nf.more 2" }
-  with_command(() => {
-    expect run_on(borrowed, "f --deadline 99") == CommandResult {
-      exit_code: 1,
-      stdout: "FAIL: f has no bound\n"
-        + "  line 4: the loop f.wait has no limit; the one for f.next_tower doesn't apply to it\n",
-    }
-
-    expect run_on(own, "f --deadline 623").exit_code == 0
-    expect run_on(own, "f --deadline 622").exit_code == 1
-  })
-}
-
-// The outer loop is entered at `inner`, so the nop doesn't give it a start of its own.
-const entered_inside = """
-  func f
-    jmp inner
-  body: div r1, r1, r1
-  outer: nop
-  inner: mul r1, r1, r1
-    beq r1, r2, inner
-    beq r3, r4, body
-    ret
-  """
-
-test "a limit inside a loop isn't dropped without a word" with scenarios {
-  files = Files { asm: entered_inside, limits: "f.inner 4\nf.outer 4" }
-  with_command(() => {
-    expect run_on(files, "f --deadline 150") == CommandResult {
-      exit_code: 1,
-      stdout: "FAIL: f has no bound\n  line 4: no loop starts at f.outer, so its limit can't apply; "
-        + "the one for f.inner has to count every way back\n",
-    }
-  })
-}
-
-const two_copies = """
-  func tick
-  status: call copy
-  log:    call copy
-          ret
-  func copy
-  start:  li   r5, 0
-  word:   ld   r2, r3, 0
-  put:    st   r2, r4, 0
-          addi r1, r1, -1
-          bne  r1, r0, word
-  done:   ret
-  spare:  ret
-  func idle
-  rest:   ret
-  """
-
-test "a limit outside every loop prevents a bound, and is listed with its line" with scenarios {
-  at_start = "  line 6: no loop starts at copy.start, so its limit can't apply\n"
-  at_done = "  line 11: no loop starts at copy.done, so its limit can't apply\n"
-  (limit_lines, reasons) = each(
-    ("copy.word 1\ntick.log > copy.start 63", at_start),
-    ("copy.word 1\ntick.log > copy.done 63", at_done),
-    (
-      "copy.word 1\ntick.log 63",
-      "  line 3: no loop starts at tick.log, so its limit can't apply\n",
-    ),
-    ("tick.log > copy.done 63", "  line 7: the loop copy.word has no limit\n" + at_done),
-    ("copy.done 9\ncopy.word 63\ntick.status > copy.word 1\ntick.log > copy.word 7", at_done),
-    (
-      "copy.word 1\ntick.log > copy.put 63\ntick.status > copy.start 3",
-      at_start
-        + "  line 8: no loop starts at copy.put, so its limit can't apply; "
-        + "the one for copy.word has to count every way back\n",
-    ),
-  )
-  with_command(() => {
-    expect run_on(Files { asm: two_copies, limits: limit_lines }, "tick --deadline 200")
-      == CommandResult { exit_code: 1, stdout: "FAIL: tick has no bound\n{reasons}" }
-  })
-}
-
-test "a limit does nothing if the routine doesn't go through its whole chain" with scenarios {
-  limit_lines = "copy.word 1\ntick.log > copy.start 63\ntick.status 3"
-  files = Files { asm: two_copies, limits: limit_lines }
-  with_command(() => {
-    expect run_on(files, "copy --deadline 200") == CommandResult {
-      stdout: """
-        PASS: copy meets its deadline
-          Bound      19  cycles
-          Deadline  200  cycles
-          Margin    181  cycles
-
-        Costliest route
-          One call of copy: 19 cycles
-             1  line 6
-             8  1 repeat of copy.word, at 8 each
-            10  lines 7-11, returning
-          One repeat of copy.word: 8 cycles
-             8  lines 7-10, jumping to word
-
-        Breakdown
-          Part       Runs  Own cycles  Total
-          copy          1          11     11
-          copy.word     1           8      8
-          Bound                           19
-
-        """,
-    }
-  })
-}
-
-test "a limit does nothing if the routine can't reach its instruction" with scenarios {
-  limit_lines = "copy.word 1\ntick.log > copy.word 63\ncopy.spare 5\nidle.rest 5"
-  files = Files { asm: two_copies, limits: limit_lines }
-  with_command(() => {
-    expect run_on(files, "tick --deadline 200") == CommandResult {
-      exit_code: 1,
-      stdout: """
-        FAIL: tick can miss its deadline
-          Bound      546  cycles
-          Deadline   200  cycles
-          Margin    -346  cycles
-
-        Costliest route
-          One call of tick: 546 cycles
-              4  line 2
-             19  inside copy
-              4  line 3
-            515  inside tick.log > copy
-              4  line 4, returning
-          One call of tick.log > copy: 515 cycles
-              1  line 6
-            504  63 repeats of tick.log > copy.word, at 8 each
-             10  lines 7-11, returning
-          One repeat of tick.log > copy.word: 8 cycles
-              8  lines 7-10, jumping to word
-          One call of copy: 19 cycles
-              1  line 6
-              8  1 repeat of copy.word, at 8 each
-             10  lines 7-11, returning
-          One repeat of copy.word: 8 cycles
-              8  lines 7-10, jumping to word
-
-        Breakdown
-          Part                  Runs  Own cycles  Total
-          tick                     1          12     12
-          tick.log > copy          1          11     11
-          tick.log > copy.word    63           8    504
-          copy                     1          11     11
-          copy.word                1           8      8
-          Bound                                     546
-
-        """,
-    }
-  })
-}
-
 test "reasons of different kinds are listed together, in the order of their lines" with scenarios {
   asm = """
     func tick
@@ -445,33 +277,6 @@ test "reasons of different kinds are listed together, in the order of their line
           line 10: walk calls walk recursively
           line 15: the loop mixed.test can also be entered in its middle, so no limit applies
           line 19: two loops start at twice.word; put a nop between their labels, and limit each
-
-        """,
-    }
-  })
-}
-
-test "a limit on another label is listed before a call that has no limit" with scenarios {
-  asm = """
-    func tick
-    status: call copy
-    log:    call copy
-    spare:  call copy
-            ret
-    func copy
-    row:
-    word:   ld   r2, r3, 0
-            bne  r1, r0, word
-            ret
-    """
-  files = Files { asm, limits: "tick.status > copy.word 1\ntick.spare > copy.row 7" }
-  with_command(() => {
-    expect run_on(files, "tick --deadline 9000") == CommandResult {
-      exit_code: 1,
-      stdout: """
-        FAIL: tick has no bound
-          line 8: the loop copy.word has no limit; the one for copy.row doesn't apply to it
-          line 8: the loop copy.word has no limit for the call on line 3
 
         """,
     }

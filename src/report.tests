@@ -1,7 +1,7 @@
 import ./helpers { printed }
 import ./model
 import ./printed_route { number, words_in }
-import ./samples { ChainedLimit, Name, Sample }
+import ./samples { Sample }
 
 // Reads the numbers back from the text, as a person who checks the report would.
 fn check_printed_sums(sample: Sample, deadline: Count) {
@@ -119,102 +119,6 @@ test "without a loop's plain limit, just the calls that needed it are listed" {
   }
 
   expect covered > 100 and with_several_calls > 100
-}
-
-// The lines for a loop whose plain limit is on another label, in a sample that has no other fault.
-fn expected_for_moved(sample: Sample, moved: Name, label: Str) -> Set<Text> {
-  listing = sample.functions[moved.function]
-  (own, other) = ("{listing.name}.{label}", "{listing.name}.{moved.label}")
-  Set.of(model.ways_to(sample, moved.function, sample.routine).map(calls => {
-    winner = model.steps_after(sample, calls, moved.function)[moved.at].limit_label
-    "  line {listing.steps[moved.at].line}: "
-      + if winner == label {
-        "no loop starts at {other}, so its limit can't apply; the one for {own} has to count every way back"
-      } else {
-        "the loop {own} has no limit; the one for {other} doesn't apply to it"
-      }
-  }))
-}
-
-test "a plain limit on another label of a loop's instruction prevents a bound, win or lose" {
-  set_time_limit(120s)
-  var only_lost = 0
-  for seed in 0..2000 {
-    sample = samples.draw(u64(seed), has_chains: true)
-    if not model.has_bound(sample, sample.routine) { continue }
-    for (function, at) in model.loop_heads(sample, sample.routine) {
-      steps = sample.functions[function].steps
-      label = model.loop_labels(steps)[at]
-      for other in steps[at].labels.filter(each => each != label) {
-        moved = Name { function, at, label: other }
-        faulty = sample.with_limit(moved)
-        expect not model.has_bound(faulty, faulty.routine)
-        reasons = printed(faulty).lines()[1..].map(line => "{line}")
-        expect reasons.sorted() == expected_for_moved(faulty, moved, label).keys().sorted()
-        if reasons.all(line => line.contains("no loop starts")) { only_lost += 1 }
-      }
-    }
-  }
-
-  expect only_lost > 50
-}
-
-type Fate = unreached | used | refused_in_loop | refused_outside
-
-// Adds one limit to a sample that has a bound, and checks what the report makes of it.
-fn fate_of_limit(sample: Sample, calls: [Name], target: Name) -> Fate {
-  changed = if calls.is_empty() {
-    sample.with_limit(target)
-  } else {
-    sample.with_chained(ChainedLimit { calls, target, repeats: 1 })
-  }
-
-  text = printed(changed)
-  if not model.reaches(sample, calls, target) {
-    expect text.cut_text("\n\n").0 == printed(sample).cut_text("\n\n").0
-    return :unreached
-  }
-
-  // The only labels that may have a limit are those that the report asks for, if it's given none.
-  listing = sample.functions[target.function]
-  name = "{listing.name}.{target.label}"
-  if printed(Sample { ..sample, limits_text: "" }).contains("the loop {name} has no limit\n") {
-    printed_route.check(changed, text, model.longest(changed, changed.routine))
-    return :used
-  }
-
-  [top, reason, ..] = text.lines() else panic("a report has several lines")
-  expect top.ends_with(" has no bound")
-  line = "  line {listing.steps[target.at].line}: "
-  if model.is_in_loop(listing.steps, target.at) {
-    expect reason.starts_with(line) and reason.replace(",", " ").contains(" {name} ")
-    return :refused_in_loop
-  }
-
-  expect text == "{top}\n{line}no loop starts at {name}, so its limit can't apply\n"
-  :refused_outside
-}
-
-// Tries every label, with a plain limit and with one for each labeled call of its function.
-test "a limit on any label that the routine reaches is used or refused, and never dropped" {
-  set_time_limit(120s)
-  var plain = List<Fate>(), chained = List<Fate>()
-  for seed in 0..300 {
-    sample = samples.draw(u64(seed), has_chains: true)
-    if not model.has_bound(sample, sample.routine) { continue }
-    labels = sample.labels()
-    for target in labels {
-      plain.push(fate_of_limit(sample, [], target))
-      for call in labels {
-        if sample.functions[call.function].steps[call.at].op != :call(target.function) { continue }
-        chained.push(fate_of_limit(sample, [call], target))
-      }
-    }
-  }
-
-  for fate in Fate.all {
-    expect plain.count(each => each == fate) > 100 and chained.count(each => each == fate) > 100
-  }
 }
 
 // Slows each sample until its bound is just over 2^63, and then until it's just under.
