@@ -20,17 +20,6 @@ test "2^50 calls are counted without being listed" {
   expect outcome(text + "func f50\nret") == "{13 * ((1 << 50) - 1) + 5 * (1 << 50)}"
 }
 
-test "every loop without a limit is reported, in callees too" {
-  text = "func f\na: call g\nb: beq r0, r0, b\nbeq r0, r0, a\nret\nfunc g\nc: beq r0, r0, c\nret"
-  expect outcome(text) == "no_limit at 2, no_limit at 3, no_limit at 7"
-  expect outcome(text, "f.a 1\nf.b 1") == "no_limit at 7"
-}
-
-test "a loop without a limit counts even inside one that never repeats" {
-  text = "func f\na: beq r0, r0, out\nb: beq r0, r0, b\njmp a\nout: ret"
-  expect outcome(text, "f.a 0") == "no_limit at 3"
-}
-
 test "what the routine can't reach doesn't matter" {
   expect outcome("func f\nret\na: call g\njmp a\nfunc g\ncall g\nb: jmp b") == "5"
 }

@@ -1,7 +1,7 @@
 // Limits that depend on the call that reaches a loop, as the report shows them.
 import ./helpers { example_costs, limited, reasons, report_of }
 
-const three_copies = """
+pub const three_copies = """
   func tick
            li   r1, 2
   status:  call copy
@@ -18,7 +18,7 @@ const three_copies = """
            ret
   """
 
-const three_sends = """
+pub const three_sends = """
   func tick
   status:  call send
   log:     call send
@@ -314,37 +314,6 @@ test "a mistake in a chain is refused with its line, even where the routine does
   }
 
   panic("the mistake was accepted")
-}
-
-test "each call that's left without a limit is listed" {
-  expect report_of(limited(three_copies, "tick.status > copy.word 1")) == """
-    FAIL: tick has no bound
-      line 10: the loop copy.word has no limit for the call on line 5
-      line 10: the loop copy.word has no limit for the call on line 7
-
-    """
-}
-
-test "it's the direct call that's listed, and only once" {
-  expect reasons(three_sends, "tick.log > send.body > copy.word 1") == [
-    "line 11: the loop copy.word has no limit for the call on line 7",
-    "line 11: the loop copy.word has no limit for the call on line 8",
-  ]
-}
-
-test "a loop needs no plain limit if every call is covered" {
-  expect report_of(limited(three_sends, "send.header > copy.word 1\nsend.body > copy.word 2"))
-    .starts_with("PASS")
-}
-
-test "the routine's own loop, and one with no limit anywhere, just have no limit" {
-  expect reasons(three_copies, "tick.status > copy.word 1", "copy")
-    == ["line 10: the loop copy.word has no limit"]
-  text = "func tick\na: call g\nb: call g\nret\nfunc g\nx: beq r0, r0, x\ny: beq r0, r0, y\nret"
-  expect reasons(text, "tick.a > g.y 1") == [
-    "line 6: the loop g.x has no limit",
-    "line 7: the loop g.y has no limit for the call on line 3",
-  ]
 }
 
 test "each other reason is listed once, with plain names" {

@@ -60,3 +60,19 @@ pub fn reasons(text: Str, limit_lines: Str, routine: Str = "tick") -> List<Text>
   expect lines[0] == "FAIL: {routine} has no bound"
   lines[1..].map(line => "{line.trim()}")
 }
+
+// Its outer loop is entered at its test, and the jump to `fault` leaves both loops.
+pub const tested_at_bottom = """
+  func tick
+          li   r1, 8
+          jmp  more
+  tower:  nop
+  wait:   inp  r2, 0x12
+          blt  r2, r0, fault
+          beq  r2, r0, wait
+          addi r1, r1, -1
+  more:   bne  r1, r0, tower
+          ret
+  fault:  div  r2, r2, r3
+          ret
+  """

@@ -1,6 +1,6 @@
 // These tests run the real main on a simulated machine. Those of other files do so by `run_on`.
 import server/scenarios { CommandResult, run_command, start_command, write_file }
-import ./helpers { example_costs }
+import ./helpers { example_costs, tested_at_bottom }
 import ./model
 import ./printed_route
 import ./samples { Sample }
@@ -10,7 +10,7 @@ const pivot_limits: [u8] = embed "../example/pivot.limits"
 const pivot_report: [u8] = embed "../example/pivot.report"
 
 // The machine starts with the example's three files.
-fn with_example(scene: fn()) {
+pub fn with_example(scene: fn()) {
   files: List<(Str, [u8])> = [
     ("asm", pivot_asm),
     ("costs", example_costs),
@@ -24,6 +24,10 @@ pub fn with_command(scene: fn()) { scenarios.run(main, autostart: false, scene) 
 
 // Without any limits, the command isn't given `--limits`.
 pub data Files { asm: Str, costs: Str = example_costs, limits: Str? = none }
+
+pub fn Files.of(sample: Sample) -> Files {
+  Files { asm: sample.firmware_text, costs: sample.costs_text, limits: sample.limits_text }
+}
 
 // `arguments` are the routine, and the options that don't name a file.
 pub fn run_on(files: Files, arguments: Str) -> CommandResult {
@@ -200,24 +204,6 @@ test "a mistake in a time or a rate names its option" with scenarios {
   })
 }
 
-test "loops without limits prevent a pass, whatever the deadline" with scenarios {
-  with_example(() => {
-    expect run_command("asm check_towers --costs costs --deadline {Int.max_value()}")
-      == CommandResult {
-        exit_code: 1,
-        stdout: """
-          FAIL: check_towers has no bound
-            line 8: the loop check_towers.next_tower has no limit
-            line 28: the loop read_angle.sample has no limit
-            line 30: the loop read_angle.wait has no limit
-
-          """,
-      }
-
-    expect run_command("asm drive_motor --costs costs --deadline 35").exit_code == 0
-  })
-}
-
 test "each other reason for having no bound is explained" with scenarios {
   (body, reason) = each(
     ("a: jmp a", "line 2: the loop f.a has no way out"),
@@ -325,21 +311,6 @@ test "a deadline's microseconds come from its whole cycles, and not from the tim
   })
 }
 
-const tested_at_bottom = """
-  func tick
-          li   r1, 8
-          jmp  more
-  tower:  nop
-  wait:   inp  r2, 0x12
-          blt  r2, r0, fault
-          beq  r2, r0, wait
-          addi r1, r1, -1
-  more:   bne  r1, r0, tower
-          ret
-  fault:  div  r2, r2, r3
-          ret
-  """
-
 test "a route can leave two loops at once, after the repeats of both" with scenarios {
   files = Files { asm: tested_at_bottom, limits: "tick.more 8\ntick.wait 5" }
   with_command(() => {
@@ -373,20 +344,6 @@ test "a route can leave two loops at once, after the repeats of both" with scena
           tick.more     8          10     80
           tick.wait    45           7    315
           Bound                          430
-
-        """,
-    }
-  })
-}
-
-test "a loop that's entered at its test is listed by the test's label" with scenarios {
-  with_command(() => {
-    expect run_on(Files { asm: tested_at_bottom }, "tick --deadline 500") == CommandResult {
-      exit_code: 1,
-      stdout: """
-        FAIL: tick has no bound
-          line 5: the loop tick.wait has no limit
-          line 9: the loop tick.more has no limit
 
         """,
     }
@@ -443,10 +400,6 @@ test "a call goes by its first label in the table, whatever the file's line endi
   })
 }
 
-fn Files.of(sample: Sample) -> Files {
-  Files { asm: sample.firmware_text, costs: sample.costs_text, limits: sample.limits_text }
-}
-
 fn check_command(sample: Sample) {
   if not model.has_bound(sample, sample.routine) {
     refused = run_on(Files.of(sample), "{sample.routine_name()} --deadline {Int.max_value()}")
@@ -466,28 +419,6 @@ test "random firmware passes at the model's bound, and fails a cycle below it" w
   set_time_limit(120s)
   has_chains = each(false, true)
   with_command(() => for seed in 0..200 { check_command(samples.draw(u64(seed), has_chains)) })
-}
-
-// Takes away one limit at a time, from firmware that passes.
-fn check_missing_limits(seed: u64) {
-  sample = samples.draw(seed)
-  if not model.has_bound(sample, sample.routine) { return }
-  for (function, at) in model.loop_heads(sample, sample.routine) {
-    without = sample.without_limit(function, at)
-    listing = sample.functions[function]
-    head = listing.steps[at]
-    expect run_on(Files.of(without), "{without.routine_name()} --deadline {Int.max_value()}")
-      == CommandResult {
-        exit_code: 1,
-        stdout: "FAIL: {sample.routine_name()} has no bound\n"
-          + "  line {head.line}: the loop {listing.name}.{head.limit_label} has no limit\n",
-      }
-  }
-}
-
-test "any one loop without its limit prevents a pass, and is named" with scenarios {
-  set_time_limit(120s)
-  with_command(() => for seed in 0..300 { check_missing_limits(u64(seed)) })
 }
 
 fn refusal(message: Str) -> CommandResult {

@@ -82,45 +82,6 @@ test "the same on fixed samples, of which many have chains on their routes" {
   expect reports.count(each => each is none) > 400
 }
 
-// The lines for a loop that has no plain limit, in a sample that has no other fault.
-fn expected_reasons(sample: Sample, function: Int, at: Int, label: Str) -> List<Text> {
-  uncovered = model.ways_to(sample, function, sample.routine)
-    .filter(calls => model.steps_after(sample, calls, function)[at].limit is none)
-  if uncovered.is_empty() { return [] }
-  listing = sample.functions[function]
-  reason = "  line {listing.steps[at].line}: the loop {listing.name}.{label} has no limit"
-  has_other_limits =
-    sample.chained.any(limit => (limit.target.function, limit.target.at) == (function, at))
-  if function == sample.routine or not has_other_limits { return [reason] }
-  lines = uncovered.filter_map(
-    calls => calls.last().map(((caller, call)) => sample.functions[caller].steps[call].line)
-  )
-  Set.of(lines).keys().sorted().map(line => "{reason} for the call on line {line}")
-}
-
-test "without a loop's plain limit, just the calls that needed it are listed" {
-  set_time_limit(120s)
-  var covered = 0, with_several_calls = 0
-  for seed in 0..2000 {
-    sample = samples.draw(u64(seed), has_chains: true)
-    if not model.has_bound(sample, sample.routine) { continue }
-    for (function, at) in model.loop_heads(sample, sample.routine) {
-      without = sample.without_limit(function, at)
-      label = model.loop_labels(sample.functions[function].steps)[at]
-      reasons = expected_reasons(without, function, at, label)
-      if reasons.is_empty() {
-        printed_route.check(without, printed(without), model.longest(sample, sample.routine))
-        covered += 1
-      } else {
-        expect printed(without).lines()[1..].map(line => "{line}") == reasons
-        if reasons.size > 1 { with_several_calls += 1 }
-      }
-    }
-  }
-
-  expect covered > 100 and with_several_calls > 100
-}
-
 // Slows each sample until its bound is just over 2^63, and then until it's just under.
 test "a bound near 2^63 is exact or is refused, and is never wrapped" {
   set_time_limit(120s)
