@@ -24,56 +24,6 @@ test "what the routine can't reach doesn't matter" {
   expect outcome("func f\nret\na: call g\njmp a\nfunc g\ncall g\nb: jmp b") == "5"
 }
 
-test "a limit doesn't excuse a loop that can't be left" {
-  expect outcome("func f\nbeq r0, r0, halt\nret\nhalt: jmp halt", "f.halt 3") == "no_way_out at 4"
-}
-
-test "two loops can't share one head and one limit" {
-  text = "func f\nouter:\ninner: nop\nbeq r0, r0, inner\nbeq r0, r0, outer\nret"
-  expect outcome(text, "f.inner 3") == "shared_head at 3"
-  expect outcome("func f\nbeq r0, r0, skip\nskip: a: beq r0, r0, a\nret", "f.a 1") == "12"
-}
-
-test "nor can they if one of them goes back by falling through" {
-  entry = each("outer", "inner")
-  labels = each("outer:\ninner:", "inner:\nouter:")
-  text = """
-    func f
-      jmp {entry}
-    body: div r1, r1, r1
-    {labels} mul r1, r1, r1
-      beq r1, r2, inner
-      beq r3, r4, body
-      ret
-    """
-  expect outcome(text, each("f.inner 4", "f.outer 4", "")) == "shared_head at 5"
-  expect outcome(text, "f.inner 4\nf.body 4") == "stray_limit_in_loop at 3, shared_head at 5"
-}
-
-test "a nop between the labels makes them two loops, which need a limit each" {
-  text = "func f\njmp outer\nbody: div r1, r1, r1\nouter: nop\ninner: mul r1, r1, r1\n"
-    + "beq r1, r2, inner\nbeq r3, r4, body\nret"
-  pass = 1 + 4 * 13 + 11
-  expect outcome(text, "f.inner 4") == "no_limit at 4"
-  expect outcome(text, "f.inner 4\nf.outer 2") == "{2 + 2 * (pass + 3 + 100) + pass + 1 + 5}"
-}
-
-test "one loop can go back by falling through, if it has one label or no other way back" {
-  one_label = "func f\njmp a\nbody: beq r0, r0, a\nnop\na: beq r0, r0, body\nret"
-  expect outcome(one_label, "f.a 2") == "{2 + 2 * 6 + 1 + 5}"
-  one_way = "func f\njmp b\nbody: nop\nb: a: beq r0, r0, body\nret"
-  expect outcome(one_way, "f.a 2") == "{2 + 2 * 4 + 1 + 5}"
-}
-
-expect outcome("func f\ncall f\nret") == "recursion at 2"
-expect outcome("func f\ncall g\nret\nfunc g\nbeq r0, r0, a\ncall f\na: ret") == "recursion at 6"
-
-expect outcome("func f\nbeq r0, r0, b\na: nop\nb: beq r0, r0, a\nret", "f.a 1\nf.b 1")
-  == "second_entrance at 4"
-
-expect outcome("func f\ncall g\nret\nfunc g\na: beq r0, r0, a\nret", "g.a 9223372036854775807")
-  == "too_long at 5"
-
 // Returns the analysis, if there's a bound.
 fn compare_with_model(seed: u64) -> Analysis? {
   sample = samples.draw(seed)

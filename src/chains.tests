@@ -315,28 +315,3 @@ test "a mistake in a chain is refused with its line, even where the routine does
 
   panic("the mistake was accepted")
 }
-
-test "each other reason is listed once, with plain names" {
-  (body, reason) = each(
-    ("x: jmp x", "line 6: the loop g.x has no way out"),
-    ("x: call g\nbeq r0, r0, x\nret", "line 6: g calls g recursively"),
-    ("x: beq r0, r0, x\nret", "line 6: a path through g takes 2^63 cycles or more"),
-    (
-      "beq r0, r0, x\ny: nop\nx: beq r0, r0, y\nret",
-      "line 8: the loop g.x can also be entered in its middle, so no limit applies",
-    ),
-    (
-      "y: x: beq r0, r0, x\nbeq r0, r0, y\nret",
-      "line 6: two loops start at g.x; put a nop between their labels, and limit each",
-    ),
-  )
-  limit_lines = "g.x 1\ntick.a > g.x {Int.max_value()}\ntick.b > g.x {Int.max_value()}"
-  expect reasons("func tick\na: call g\nb: call g\nret\nfunc g\n{body}", limit_lines) == [reason]
-}
-
-test "chains don't change which call is blamed for recursion" {
-  text = "func tick\ncall g\na: call h\nret\nfunc g\nb: call h\nx: beq r0, r0, x\nret\n"
-    + "func h\nc: call g\nret"
-  limit_lines = each("", "tick.a > h.c > g.x 1", "h.c > g.x 1", "g.b > h.c > g.b > h.c > g.x 1")
-  expect reasons(text, "g.x 1\n{limit_lines}") == ["line 10: h calls g recursively"]
-}

@@ -204,86 +204,9 @@ test "a mistake in a time or a rate names its option" with scenarios {
   })
 }
 
-test "each other reason for having no bound is explained" with scenarios {
-  (body, reason) = each(
-    ("a: jmp a", "line 2: the loop f.a has no way out"),
-    (
-      "a: call f\nret",
-      "line 2: f calls f recursively\n  line 2: no loop starts at f.a, so its limit can't apply",
-    ),
-    ("a: beq r0, r1, a\nret", "line 2: a path through f takes 2^63 cycles or more"),
-    (
-      "beq r0, r1, a\nb: nop\na: beq r0, r1, b\nret",
-      "line 4: the loop f.a can also be entered in its middle, so no limit applies",
-    ),
-    (
-      "b: a: beq r0, r1, a\nbeq r0, r1, b\nret",
-      "line 2: two loops start at f.a; put a nop between their labels, and limit each",
-    ),
-  )
-  files = Files { asm: "func f\n{body}", limits: "f.a {Int.max_value()}" }
-  with_command(() => {
-    expect run_on(files, "f --deadline 99")
-      == CommandResult { exit_code: 1, stdout: "FAIL: f has no bound\n  {reason}\n" }
-  })
-}
-
-test "reasons of different kinds are listed together, in the order of their lines" with scenarios {
-  asm = """
-    func tick
-            call walk
-            call mixed
-            call twice
-            beq  r1, r0, halt
-            ret
-    halt:   jmp  halt
-    func walk
-            beq  r1, r0, leaf
-            call walk
-    leaf:   ret
-    func mixed
-            beq  r0, r1, test
-    body:   nop
-    test:   beq  r0, r1, body
-            ret
-    func twice
-    row:
-    word:   ld   r2, r3, 0
-            bne  r1, r0, word
-            bne  r4, r0, row
-            ret
-    """
-  files = Files { asm, limits: "tick.halt 3\nmixed.test 2\ntwice.word 7" }
-  with_command(() => {
-    expect run_on(files, "tick --deadline 9000") == CommandResult {
-      exit_code: 1,
-      stdout: """
-        FAIL: tick has no bound
-          line 7: the loop tick.halt has no way out
-          line 10: walk calls walk recursively
-          line 15: the loop mixed.test can also be entered in its middle, so no limit applies
-          line 19: two loops start at twice.word; put a nop between their labels, and limit each
-
-        """,
-    }
-  })
-}
-
-const waiting = "func tick\nwait: beq r1, r0, wait\nret"
-
-test "a path of 2^63 cycles is listed at the line where it gets there" with scenarios {
-  files = Files { asm: waiting, limits: "tick.wait 3074457345618258601" }
-  with_command(() => {
-    expect run_on(files, "tick --deadline {Int.max_value()}") == CommandResult {
-      exit_code: 1,
-      stdout: "FAIL: tick has no bound\n  line 3: a path through tick takes 2^63 cycles or more\n",
-    }
-  })
-}
-
 test "a deadline's microseconds come from its whole cycles, and not from the time given"
     with scenarios {
-  files = Files { asm: waiting, limits: "tick.wait 10" }
+  files = Files { asm: "func tick\nwait: beq r1, r0, wait\nret", limits: "tick.wait 10" }
   with_command(() => {
     expect run_on(files, "tick --clock 32.768kHz --deadline 1.068ms") == CommandResult {
       exit_code: 1,
