@@ -39,7 +39,7 @@ fn compare_with_model(seed: u64) -> Analysis? {
 
 test "the bound is the costliest of all paths" (seed: u64) { _ = compare_with_model(seed) }
 
-test "the same on fixed samples, of which many have nested loops or calls" {
+test "the bound is the model's on fixed samples, of which many have nested loops or calls" {
   set_time_limit(120s)
   var refused = 0, with_nested_loops = 0, with_calls = 0
   for seed in 0..20_000 {

@@ -67,7 +67,7 @@ test "the three files are read as they were meant, however they're laid out" (se
   check_reading(seed)
 }
 
-test "the same on fixed samples" {
+test "the three files are read as they were meant, on fixed samples" {
   set_time_limit(120s)
   for seed in 0..3000 { check_reading(u64(seed)) }
 }

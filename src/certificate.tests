@@ -35,7 +35,7 @@ test "a bound isn't confirmed for a higher limit, or for none" {
   expect not confirms(changed, timed.timings, 0, timed.bound)
 }
 
-test "nor for a limit where no loop starts" {
+test "a bound isn't confirmed for a limit where no loop starts" {
   text = "func f\nstart: call g\na: nop\nbody: beq r0, r0, a\nret\nfunc g\nend: ret"
   timed = analysis.analyze(limited(text, "f.a 2"), 0)
   expect confirms(limited(text, "f.a 2"), timed.timings, 0, timed.bound)

@@ -1,5 +1,10 @@
 // Limits that depend on the call that reaches a loop, as the report shows them.
-import ./helpers { example_costs, limited, reasons, report_of }
+import server/scenarios { CommandResult }
+import ./helpers { example_costs, limited, printed, report_of }
+import ./main { Files, run_on, with_command }
+import ./model
+import ./printed_route
+import ./samples
 
 pub const three_copies = """
   func tick
@@ -280,6 +285,56 @@ test "a call with several labels goes by the first that the table's chains use f
     == ["tick", "tick.c", "tick.{first} > g", "tick.{first} > g.x", "tick.{first} > g.y"]
 }
 
+test "a call goes by its first label in the table, whatever the file's line endings"
+    with scenarios {
+  asm = """
+    func tick
+    again:
+    retry:  call poll
+            ret
+    func poll
+    wait:   inp  r2, 0x12
+            beq  r2, r0, wait
+    settle: bne  r3, r0, settle
+            ret
+    """
+  files = Files { asm, limits: "\u{feff}tick.retry > poll.settle 2\r\ntick.again > poll.wait 1" }
+  with_command(() => {
+    expect run_on(files, "tick --deadline 29") == CommandResult {
+      stdout: """
+        PASS: tick meets its deadline
+          Bound     29  cycles
+          Deadline  29  cycles
+          Margin     0  cycles
+
+        Costliest route
+          One call of tick: 29 cycles
+             4  line 3
+            21  inside tick.retry > poll
+             4  line 4, returning
+          One call of tick.retry > poll: 21 cycles
+             6  1 repeat of tick.retry > poll.wait, at 6 each
+             4  lines 6-7
+             6  2 repeats of tick.retry > poll.settle, at 3 each
+             5  lines 8-9, returning
+          One repeat of tick.retry > poll.wait: 6 cycles
+             6  lines 6-7, jumping to wait
+          One repeat of tick.retry > poll.settle: 3 cycles
+             3  line 8, jumping to settle
+
+        Breakdown
+          Part                      Runs  Own cycles  Total
+          tick                         1           8      8
+          tick.retry > poll            1           9      9
+          tick.retry > poll.wait       1           6      6
+          tick.retry > poll.settle     2           3      6
+          Bound                                          29
+
+        """,
+    }
+  })
+}
+
 test "all of a named call's loops take its name, and a call below it may not" {
   text = "func tick\na: call g\nret\nfunc g\nx: beq r0, r0, x\ny: call h\nret\n"
     + "func h\nz: beq r0, r0, z\nret"
@@ -314,4 +369,34 @@ test "a mistake in a chain is refused with its line, even where the routine does
   }
 
   panic("the mistake was accepted")
+}
+
+// Returns the report, if there's a bound.
+fn check_chains(seed: u64) -> Text? {
+  sample = samples.draw(seed, has_chains: true)
+  text = printed(sample)
+  if not model.has_bound(sample, sample.routine) {
+    expect text.starts_with("FAIL: {sample.routine_name()} has no bound\n  line ")
+    expect Set.of(text.lines()).size == text.lines().size and not text.has('>')
+    return none
+  }
+
+  printed_route.check(sample, text, model.longest(sample, sample.routine))
+  text
+}
+
+test "with chains, the bound, the route and the names are the model's" (seed: u64) {
+  _ = check_chains(seed)
+}
+
+test "the report is the model's on fixed samples, of which many have chains on their routes" {
+  set_time_limit(120s)
+  reports = List.filled_by(4000, seed => check_chains(u64(seed)))
+  for (calls, fewest) in [(1, 800), (2, 150), (3, 10)] {
+    expect reports.count(
+      each => each is some(text) and text.lines().any(line => line.count(" > ") == calls)
+    ) > fewest
+  }
+
+  expect reports.count(each => each is none) > 400
 }

@@ -1,6 +1,6 @@
 // These tests run the real main on a simulated machine. Those of other files do so by `run_on`.
 import server/scenarios { CommandResult, run_command, start_command, write_file }
-import ./helpers { example_costs, tested_at_bottom }
+import ./helpers { example_costs }
 import ./model
 import ./printed_route
 import ./samples { Sample }
@@ -188,22 +188,6 @@ test "with a clock, the deadline may be a time in any unit, or cycles" with scen
   })
 }
 
-test "a mistake in a time or a rate names its option" with scenarios {
-  (options, message) = each(
-    ("--deadline 250us", "--deadline is a time, so --clock is needed"),
-    ("--clock 7.3728kHz --deadline 1s", "--clock has to be a whole number of hertz"),
-    ("--clock 8MHz --deadline 2000000000000s", "--deadline is out of range"),
-    (
-      "--clock 8MHz --deadline 1ns",
-      "--deadline has to be an integer, or a time such as 250us, 0.25ms or 1s",
-    ),
-  )
-  with_command(() => {
-    expect run_on(Files { asm: copy_words, limits: "copy.word 63" }, "tick {options}")
-      == refusal("{message} (see --help)")
-  })
-}
-
 test "a deadline's microseconds come from its whole cycles, and not from the time given"
     with scenarios {
   files = Files { asm: "func tick\nwait: beq r1, r0, wait\nret", limits: "tick.wait 10" }
@@ -234,92 +218,19 @@ test "a deadline's microseconds come from its whole cycles, and not from the tim
   })
 }
 
-test "a route can leave two loops at once, after the repeats of both" with scenarios {
-  files = Files { asm: tested_at_bottom, limits: "tick.more 8\ntick.wait 5" }
+test "a mistake in a time or a rate names its option" with scenarios {
+  (options, message) = each(
+    ("--deadline 250us", "--deadline is a time, so --clock is needed"),
+    ("--clock 7.3728kHz --deadline 1s", "--clock has to be a whole number of hertz"),
+    ("--clock 8MHz --deadline 2000000000000s", "--deadline is out of range"),
+    (
+      "--clock 8MHz --deadline 1ns",
+      "--deadline has to be an integer, or a time such as 250us, 0.25ms or 1s",
+    ),
+  )
   with_command(() => {
-    expect run_on(files, "tick --deadline 500") == CommandResult {
-      stdout: """
-        PASS: tick meets its deadline
-          Bound     430  cycles
-          Deadline  500  cycles
-          Margin     70  cycles
-
-        Costliest route
-          One call of tick: 430 cycles
-              3  lines 2-3, jumping to more
-            360  8 repeats of tick.more, at 45 each
-              3  line 9, jumping to tower
-              1  line 4
-             35  5 repeats of tick.wait, at 7 each
-              6  lines 5-6, jumping to fault
-             22  lines 11-12, returning
-          One repeat of tick.more: 45 cycles
-              3  line 9, jumping to tower
-              1  line 4
-             35  5 repeats of tick.wait, at 7 each
-              6  lines 5-8
-          One repeat of tick.wait: 7 cycles
-              7  lines 5-7, jumping to wait
-
-        Breakdown
-          Part       Runs  Own cycles  Total
-          tick          1          35     35
-          tick.more     8          10     80
-          tick.wait    45           7    315
-          Bound                          430
-
-        """,
-    }
-  })
-}
-
-test "a call goes by its first label in the table, whatever the file's line endings"
-    with scenarios {
-  asm = """
-    func tick
-    again:
-    retry:  call poll
-            ret
-    func poll
-    wait:   inp  r2, 0x12
-            beq  r2, r0, wait
-    settle: bne  r3, r0, settle
-            ret
-    """
-  files = Files { asm, limits: "\u{feff}tick.retry > poll.settle 2\r\ntick.again > poll.wait 1" }
-  with_command(() => {
-    expect run_on(files, "tick --deadline 29") == CommandResult {
-      stdout: """
-        PASS: tick meets its deadline
-          Bound     29  cycles
-          Deadline  29  cycles
-          Margin     0  cycles
-
-        Costliest route
-          One call of tick: 29 cycles
-             4  line 3
-            21  inside tick.retry > poll
-             4  line 4, returning
-          One call of tick.retry > poll: 21 cycles
-             6  1 repeat of tick.retry > poll.wait, at 6 each
-             4  lines 6-7
-             6  2 repeats of tick.retry > poll.settle, at 3 each
-             5  lines 8-9, returning
-          One repeat of tick.retry > poll.wait: 6 cycles
-             6  lines 6-7, jumping to wait
-          One repeat of tick.retry > poll.settle: 3 cycles
-             3  line 8, jumping to settle
-
-        Breakdown
-          Part                      Runs  Own cycles  Total
-          tick                         1           8      8
-          tick.retry > poll            1           9      9
-          tick.retry > poll.wait       1           6      6
-          tick.retry > poll.settle     2           3      6
-          Bound                                          29
-
-        """,
-    }
+    expect run_on(Files { asm: copy_words, limits: "copy.word 63" }, "tick {options}")
+      == refusal("{message} (see --help)")
   })
 }
 

@@ -34,7 +34,7 @@ test "the printed numbers add up" (seed: u64, deadline: Count) {
   check_printed_sums(samples.draw(seed, has_chains: each(false, true)), deadline)
 }
 
-test "the same on fixed samples" {
+test "the printed numbers add up on fixed samples" {
   set_time_limit(120s)
   for seed in 0..3000 { check_printed_sums(samples.draw(u64(seed)), 100) }
 }
@@ -50,36 +50,6 @@ test "the printed times never favor the routine" (bound: Count, deadline: Count,
     excess = tenths * rate - i128(cycles) * 10_000_000
     expect if at == 0 { 0 <= excess < rate } else { -rate < excess <= 0 }
   }
-}
-
-// Returns the report, if there's a bound.
-fn check_chains(seed: u64) -> Text? {
-  sample = samples.draw(seed, has_chains: true)
-  text = printed(sample)
-  if not model.has_bound(sample, sample.routine) {
-    expect text.starts_with("FAIL: {sample.routine_name()} has no bound\n  line ")
-    expect Set.of(text.lines()).size == text.lines().size and not text.has('>')
-    return none
-  }
-
-  printed_route.check(sample, text, model.longest(sample, sample.routine))
-  text
-}
-
-test "with chains, the bound, the route and the names are the model's" (seed: u64) {
-  _ = check_chains(seed)
-}
-
-test "the same on fixed samples, of which many have chains on their routes" {
-  set_time_limit(120s)
-  reports = List.filled_by(4000, seed => check_chains(u64(seed)))
-  for (calls, fewest) in [(1, 800), (2, 150), (3, 10)] {
-    expect reports.count(
-      each => each is some(text) and text.lines().any(line => line.count(" > ") == calls)
-    ) > fewest
-  }
-
-  expect reports.count(each => each is none) > 400
 }
 
 // Slows each sample until its bound is just over 2^63, and then until it's just under.
