@@ -27,12 +27,12 @@ pub fn Context.callee(self, firmware: Firmware, at: Size) -> Context? {
 pub fn Context.limit_at(self, firmware: Firmware, at: Size) -> Limit? {
   from firmware, self
 
-  firmware.limits.winner(@chains, Place { function: @function, at })
+  firmware.limits.limit_at(@chains, Place { function: @function, at })
 }
 
 // The one that wins, and those that lose to it.
 pub fn Context.all_limits_at(self, firmware: Firmware, at: Size) -> List<Limit> {
   from firmware, self
 
-  firmware.limits.contenders(@chains, Place { function: @function, at })
+  firmware.limits.all_limits_at(@chains, Place { function: @function, at })
 }

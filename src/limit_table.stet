@@ -21,19 +21,22 @@ pub type Chain = Size
 // A plain limit's chain.
 const no_calls: Chain = 0
 
-// An instruction that comes after a chain.
-data Link { chain: Chain, place: Place }
+// A call that lengthens a chain.
+data Link { chain: Chain, call: Place }
+
+// The instruction that a limit is on, and the chain that it's for.
+data LimitKey { chain: Chain, place: Place }
 
 pub type LimitTable {
   // Chain n is `links[n - 1]`, and `longer` leads the other way.
   links: List<Link> = [],
   longer: Map<Link, Chain> = Map(),
-  limits: Map<Link, Limit> = Map(),
+  limits: Map<LimitKey, Limit> = Map(),
   limited_for_calls: Set<Place> = Set(),
   call_labels: Map<Place, Str> = Map(),
 }
   claim is_tree(@longer, @links)
-  claim every link, _ in @limits { link.chain <= @links.size }
+  claim every key, _ in @limits { key.chain <= @links.size }
 
 pub fn LimitTable.new() -> LimitTable { LimitTable {} }
 
@@ -41,12 +44,12 @@ pub fn LimitTable.chain_count(self) -> Size { @links.size }
 
 // The limit that's written for just these calls. The claims about limits are stated in terms of it.
 pub spec fn LimitTable.written(self, calls: [Place], place: Place) -> Limit? {
-  @limits.get(Link { chain: try chain_of(@longer, calls), place })
+  @limits.get(LimitKey { chain: try chain_of(@longer, calls), place })
 }
 
 spec fn chain_of(longer: Map<Link, Chain>, calls: [Place]) -> Chain? {
   call = calls.last() else return no_calls
-  longer.get(Link { chain: try chain_of(longer, calls[..calls.size - 1]), place: call })
+  longer.get(Link { chain: try chain_of(longer, calls[..calls.size - 1]), call })
 }
 
 pub fn LimitTable.get(self, calls: [Place], place: Place) -> Limit? {
@@ -57,10 +60,10 @@ pub fn LimitTable.get(self, calls: [Place], place: Place) -> Limit? {
     invariant chain_of(@longer, calls[..done]) == chain
 
     proof begins_with_a_chain(@longer, calls, done + 1)
-    chain = try @longer.get(Link { chain, place: call })
+    chain = try @longer.get(Link { chain, call })
   }
 
-  @limits.get(Link { chain, place })
+  @limits.get(LimitKey { chain, place })
 }
 
 pub fn LimitTable.put(edit self, calls: [Place], place: Place, limit: Limit) {
@@ -88,7 +91,7 @@ pub fn LimitTable.put(edit self, calls: [Place], place: Place, limit: Limit) {
     chains_differ(@longer, @links, other, calls)
   }
 
-  @limits[Link { chain, place }] = limit
+  @limits[LimitKey { chain, place }] = limit
   if not calls.is_empty() { @limited_for_calls.add(place) }
 }
 
@@ -107,7 +110,7 @@ fn LimitTable.extend(edit self, chain: Chain, call: Place) -> Chain {
     @written(calls, place) == (old self).written(calls, place)
   }
 
-  link = Link { chain, place: call }
+  link = Link { chain, call }
   if @longer.get(link) is some(known) { return known }
   @links.push(link)
   @longer[link] = @links.size
@@ -130,8 +133,8 @@ pub fn LimitTable.named_calls(self, chain: Chain) -> List<(Size, Str)> {
   var calls = List<(Size, Str)>(), rest = chain
   while rest != no_calls {
     link = @links[rest - 1]
-    label = @call_labels.get(link.place) else panic("every call in a chain is named")
-    calls.push((link.place.function, label))
+    label = @call_labels.get(link.call) else panic("every call in a chain is named")
+    calls.push((link.call.function, label))
     rest = link.chain
   }
 
@@ -144,25 +147,25 @@ pub fn LimitTable.named_calls(self, chain: Chain) -> List<(Size, Str)> {
 pub fn LimitTable.after_call(self, chains: [Chain], call: Place) -> List<Chain> {
   claim result == @lengthened(chains, call)
 
-  var after = chains.filter_map(chain => @longer.get(Link { chain, place: call }))
-  if @longer.get(Link { chain: no_calls, place: call }) is some(chain) { after.push(chain) }
+  var after = chains.filter_map(chain => @longer.get(Link { chain, call }))
+  if @longer.get(Link { chain: no_calls, call }) is some(chain) { after.push(chain) }
   after
 }
 
 // Returns the limit that wins, after calls that end with these chains.
-pub fn LimitTable.winner(self, chains: [Chain], place: Place) -> Limit? {
+pub fn LimitTable.limit_at(self, chains: [Chain], place: Place) -> Limit? {
   claim result == @winner_of(chains, place)
 
   for done, chain in chains {
     invariant @winner_of(chains[done..], place) == @winner_of(chains, place)
 
-    if @limits.get(Link { chain, place }) is some(limit) { return limit }
+    if @limits.get(LimitKey { chain, place }) is some(limit) { return limit }
   }
 
-  @limits.get(Link { chain: no_calls, place })
+  @limits.get(LimitKey { chain: no_calls, place })
 }
 
 // Returns every limit that applies after calls that end with these chains, from the winner down.
-pub fn LimitTable.contenders(self, chains: [Chain], place: Place) -> List<Limit> {
-  (chains + [no_calls]).filter_map(chain => @limits.get(Link { chain, place }))
+pub fn LimitTable.all_limits_at(self, chains: [Chain], place: Place) -> List<Limit> {
+  (chains + [no_calls]).filter_map(chain => @limits.get(LimitKey { chain, place }))
 }

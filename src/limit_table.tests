@@ -19,7 +19,7 @@ fn table_of(entries: [(Str, Count)]) -> LimitTable {
 fn repeats_after(limits: LimitTable, letters: Str) -> Count? {
   var chains = List<Chain>()
   for call in calls_in(letters) { chains = limits.after_call(chains, call) }
-  limits.winner(chains, head)?.repeats
+  limits.limit_at(chains, head)?.repeats
 }
 
 test "the longest chain that the calls end with wins, even if its number is larger" {

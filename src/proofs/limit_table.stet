@@ -63,14 +63,14 @@ pub spec fn LimitTable.chains_after(self, calls: [Place]) -> [Chain] {
 
 // What `after_call` returns.
 pub spec fn LimitTable.lengthened(self, chains: [Chain], call: Place) -> [Chain] {
-  chains.filter_map(chain => @longer.get(Link { chain, place: call }))
-    + if @longer.get(Link { chain: no_calls, place: call }) is some(chain) { [chain] } else { [] }
+  chains.filter_map(chain => @longer.get(Link { chain, call }))
+    + if @longer.get(Link { chain: no_calls, call }) is some(chain) { [chain] } else { [] }
 }
 
-// What `winner` returns.
+// What `limit_at` returns.
 pub spec fn LimitTable.winner_of(self, chains: [Chain], place: Place) -> Limit? {
-  chain = chains.first() else return @limits.get(Link { chain: no_calls, place })
-  @limits.get(Link { chain, place }) else @winner_of(chains[1..], place)
+  chain = chains.first() else return @limits.get(LimitKey { chain: no_calls, place })
+  @limits.get(LimitKey { chain, place }) else @winner_of(chains[1..], place)
 }
 
 // Going a call at a time loses no chain, and finds none that the calls don't end with.
