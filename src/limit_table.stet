@@ -11,6 +11,11 @@ part proofs/limit_table
 // An instruction: its function's position in the firmware, and its own position in that.
 pub data Place { function: Size, at: Size }
 
+// An instruction, and the label that a line of the table names it by.
+pub data Named { place: Place, label: Str }
+
+pub fn places(calls: [Named]) -> List<Place> { calls.map(call => call.place) }
+
 // How often a loop may repeat, each time that it's entered, and the label that this was written
 // for.
 pub data Limit { repeats: Count, label: Str }
@@ -33,9 +38,11 @@ pub type LimitTable {
   longer: Map<Link, Chain> = Map(),
   limits: Map<LimitKey, Limit> = Map(),
   limited_for_calls: Set<Place> = Set(),
+  // A call with several labels goes by the first that a chain names it by.
   call_labels: Map<Place, Str> = Map(),
 }
   claim is_tree(@longer, @links)
+  claim every link in @links { @call_labels.has(link.call) }
   claim every key, _ in @limits { key.chain <= @links.size }
 
 pub fn LimitTable.new() -> LimitTable { LimitTable {} }
@@ -66,18 +73,18 @@ pub fn LimitTable.get(self, calls: [Place], place: Place) -> Limit? {
   @limits.get(LimitKey { chain, place })
 }
 
-pub fn LimitTable.put(edit self, calls: [Place], place: Place, limit: Limit) {
-  from self, limit
+pub fn LimitTable.put(edit self, calls: [Named], place: Place, limit: Limit) {
+  from self, calls, limit
 
-  claim @written(calls, place) == limit
+  claim @written(places(calls), place) == limit
   claim every other_calls: [Place], other: Place {
-    (other_calls == calls and other == place)
+    (other_calls == places(calls) and other == place)
       or @written(other_calls, other) == (old self).written(other_calls, other)
   }
 
   var chain = no_calls
   for done, call in calls {
-    invariant chain <= @links.size and chain_of(@longer, calls[..done]) == chain
+    invariant chain <= @links.size and chain_of(@longer, places(calls)[..done]) == chain
     invariant every other_calls: [Place], other: Place {
       @written(other_calls, other) == (old self).written(other_calls, other)
     }
@@ -86,9 +93,9 @@ pub fn LimitTable.put(edit self, calls: [Place], place: Place, limit: Limit) {
   }
 
   prove every other: [Place] {
-    if chain_of(@longer, other) == chain { other == calls }
+    if chain_of(@longer, other) == chain { other == places(calls) }
   } by {
-    chains_differ(@longer, @links, other, calls)
+    chains_differ(@longer, @links, other, places(calls))
   }
 
   @limits[LimitKey { chain, place }] = limit
@@ -98,20 +105,23 @@ pub fn LimitTable.put(edit self, calls: [Place], place: Place, limit: Limit) {
 // Whether any limit for this instruction begins with a chain.
 pub fn LimitTable.has_chain_to(self, place: Place) -> Bool { @limited_for_calls.has(place) }
 
-fn LimitTable.extend(edit self, chain: Chain, call: Place) -> Chain {
+fn LimitTable.extend(edit self, chain: Chain, call: Named) -> Chain {
+  from self, call
+
   require chain <= @links.size
 
   claim result <= @links.size
   claim every calls: [Place] {
-    if chain_of(old @longer, calls) == chain { chain_of(@longer, calls + [call]) == result }
+    if chain_of(old @longer, calls) == chain { chain_of(@longer, calls + [call.place]) == result }
   }
 
   claim every calls: [Place], place: Place {
     @written(calls, place) == (old self).written(calls, place)
   }
 
-  link = Link { chain, call }
+  link = Link { chain, call: call.place }
   if @longer.get(link) is some(known) { return known }
+  _ = @call_labels.get_or_insert(call.place, call.label)
   @links.push(link)
   @longer[link] = @links.size
   prove every calls: [Place] { is_kept(old @longer, @longer, calls, @links.size) } by {
@@ -121,20 +131,12 @@ fn LimitTable.extend(edit self, chain: Chain, call: Place) -> Chain {
   @links.size
 }
 
-// A call with several labels goes by the first that it's given here.
-pub fn LimitTable.name_calls(edit self, calls: [Place], labels: [Str]) {
-  from self, labels
-
-  for at, call in calls { _ = @call_labels.get_or_insert(call, labels[at]) }
-}
-
-// Returns the function that makes each of a chain's calls, and the label that the call goes by.
-pub fn LimitTable.named_calls(self, chain: Chain) -> List<(Size, Str)> {
-  var calls = List<(Size, Str)>(), rest = chain
+// Returns a chain's calls, each with the label that it goes by.
+pub fn LimitTable.named_calls(self, chain: Chain) -> List<Named> {
+  var calls = List<Named>(), rest = chain
   while rest != no_calls {
     link = @links[rest - 1]
-    label = @call_labels.get(link.call) else panic("every call in a chain is named")
-    calls.push((link.call.function, label))
+    calls.push(Named { place: link.call, label: @call_labels[link.call] })
     rest = link.chain
   }
 

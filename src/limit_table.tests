@@ -10,7 +10,8 @@ fn calls_in(letters: Str) -> List<Place> {
 fn table_of(entries: [(Str, Count)]) -> LimitTable {
   var limits = LimitTable()
   for (chain, repeats) in entries {
-    limits.put(calls_in(chain), head, Limit { repeats, label: "a" })
+    calls = calls_in(chain).map(place => Named { place, label: "call" })
+    limits.put(calls, head, Limit { repeats, label: "a" })
   }
 
   limits
@@ -40,6 +41,16 @@ test "a limit is only written for its own calls and instruction" {
   expect limits.get(calls_in("ab"), head)?.repeats == 1
   expect limits.get(calls_in(each("", "a", "b", "ba", "aab")), head) is none
   expect limits.get(calls_in("ab"), Place { function: 9, at: 1 }) is none
+}
+
+test "a call goes by the first label that it's put with, in every chain" {
+  (a, b) = (Place { function: 0, at: 0 }, Place { function: 1, at: 0 })
+  (outer, first) = (Named { place: a, label: "outer" }, Named { place: b, label: "first" })
+  var limits = LimitTable()
+  limits.put([first], head, Limit { repeats: 1, label: "a" })
+  limits.put([outer, Named { place: b, label: "second" }], head, Limit { repeats: 2, label: "a" })
+  chains = limits.after_call(limits.after_call([], a), b)
+  expect chains.map(chain => limits.named_calls(chain)) == [[outer, first], [first]]
 }
 
 fn draw_letters(edit rng: random.Rng) -> Text {

@@ -2,7 +2,7 @@
 // label repeats at most 7 times, each time that it's entered. It may begin with a chain of calls,
 // as in `tick.log > send.body > copy.word 7`, and is then only for those calls.
 import ./firmware { Firmware }
-import ./limit_table { Limit, LimitTable, Place }
+import ./limit_table { Limit, LimitTable, Named, Place, places }
 import ./meaning
 import ./source { Mistake }
 
@@ -22,9 +22,8 @@ pub fn apply(text: Str, edit firmware: Firmware) {
     spec done += [(line, entry)]
     words = entry.words().list()
     check_form(line, words)
-    Subject { calls, call_labels, place, label } =
-      parse_subject(firmware, line, words[..words.size - 1])
-    if firmware.limits.get(calls, place) is not none {
+    Subject { calls, target } = parse_subject(firmware, line, words[..words.size - 1])
+    if firmware.limits.get(places(calls), target.place) is not none {
       scope = if calls.is_empty() { "" } else { " for these calls" }
       fail Mistake {
         line,
@@ -33,14 +32,14 @@ pub fn apply(text: Str, edit firmware: Firmware) {
     }
 
     repeats = source.parse_count(line, words[words.size - 1])
-    prove meaning.limited_by(entry, firmware.functions, firmware.by_name) == (calls, place)
-    firmware.limits.put(calls, place, Limit { repeats, label })
-    firmware.limits.name_calls(calls, call_labels)
+    prove meaning.limited_by(entry, firmware.functions, firmware.by_name)
+      == (places(calls), target.place)
+    firmware.limits.put(calls, target.place, Limit { repeats, label: target.label })
   }
 }
 
-// What a limit is for, and the labels that it was written with.
-type Subject { calls: List<Place>, call_labels: List<Str>, place: Place, label: Str }
+// What a limit is for: the calls of its chain, and then its own instruction.
+type Subject { calls: List<Named>, target: Named }
 
 // `words` are names, with a `>` between each two.
 fn parse_subject(firmware: Firmware, line: Size, words: [Str]) -> Subject {
@@ -50,27 +49,28 @@ fn parse_subject(firmware: Firmware, line: Size, words: [Str]) -> Subject {
   proved require every at in 0..words.size / 2 { words[2 * at + 1] == ">" }
 
   claim if succeeds {
-    meaning.calls_in(words[..words.size - 1], firmware.functions, firmware.by_name) == result.calls
+    meaning.calls_in(words[..words.size - 1], firmware.functions, firmware.by_name)
+        == places(result.calls)
       and meaning.place_of(words[words.size - 1], firmware.functions, firmware.by_name)
-        == result.place
-      and words[words.size - 1].cut('.').1 == result.label
+        == result.target.place
+      and words[words.size - 1].cut('.').1 == result.target.label
   }
 
-  var calls = List<Place>(), call_labels = List<Str>()
-  var (place, label) = locate(firmware, line, words[0])
+  var calls = List<Named>(), target = locate(firmware, line, words[0])
   for step in 0..words.size / 2 {
-    invariant meaning.calls_in(words[..2 * step], firmware.functions, firmware.by_name) == calls
-    invariant meaning.place_of(words[2 * step], firmware.functions, firmware.by_name) == place
-    invariant words[2 * step].cut('.').1 == label
+    invariant meaning.calls_in(words[..2 * step], firmware.functions, firmware.by_name)
+      == places(calls)
+    invariant meaning.place_of(words[2 * step], firmware.functions, firmware.by_name)
+      == target.place
+    invariant words[2 * step].cut('.').1 == target.label
 
-    (next, next_label) = locate(firmware, line, words[2 * step + 2])
-    check_call(firmware, line, words[2 * step], place, next.function)
-    calls.push(place)
-    call_labels.push(label)
-    (place, label) = (next, next_label)
+    next = locate(firmware, line, words[2 * step + 2])
+    check_call(firmware, line, words[2 * step], target.place, next.place.function)
+    calls.push(target)
+    target = next
   }
 
-  Subject { calls, call_labels, place, label }
+  Subject { calls, target }
 }
 
 const malformed = "expected 'FUNCTION.LABEL REPEATS'"
@@ -114,12 +114,12 @@ fn check_call(firmware: Firmware, line: Size, name: Str, place: Place, callee: S
 }
 
 // Returns the instruction that a name such as `f.again` is on, and the name's label.
-fn locate(firmware: Firmware, line: Size, name: Str) -> (Place, Str) {
+fn locate(firmware: Firmware, line: Size, name: Str) -> Named {
   from name
 
   claim if succeeds {
-    meaning.place_of(name, firmware.functions, firmware.by_name) == result.0
-      and name.cut('.').1 == result.1
+    meaning.place_of(name, firmware.functions, firmware.by_name) == result.place
+      and name.cut('.').1 == result.label
   }
 
   (function_name, some(label)) = name.cut('.') else fail Mistake { line, message: malformed }
@@ -127,5 +127,5 @@ fn locate(firmware: Firmware, line: Size, name: Str) -> (Place, Str) {
     else fail Mistake { line, message: "there's no function '{function_name}'" }
   at = firmware.functions[function].labels.get(label)
     else fail Mistake { line, message: "{function_name} has no label '{label}'" }
-  (Place { function, at }, label)
+  Named { place: Place { function, at }, label }
 }

@@ -121,8 +121,8 @@ fn part_name(firmware: Firmware, part: Part) -> Text {
 fn call_name(firmware: Firmware, context: Context) -> Text {
   var name = ""
   if context.chains.first() is some(chain) {
-    for (caller, label) in firmware.limits.named_calls(chain) {
-      name.add("{firmware.functions[caller].name}.{label} > ")
+    for call in firmware.limits.named_calls(chain) {
+      name.add("{firmware.functions[call.place.function].name}.{call.label} > ")
     }
   }
 
