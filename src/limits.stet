@@ -41,7 +41,7 @@ pub fn apply(text: Str, edit firmware: Firmware) {
 // What a limit is for: the calls of its chain, and then its own instruction.
 type Subject { calls: List<Named>, target: Named }
 
-// `words` are names, with a `>` between each two.
+// `words` are a line without its number: a name and `>` for each call, and then one more name.
 fn parse_subject(firmware: Firmware, line: Size, words: [Str]) -> Subject {
   from words
 
@@ -75,7 +75,8 @@ fn parse_subject(firmware: Firmware, line: Size, words: [Str]) -> Subject {
 
 const malformed = "expected 'FUNCTION.LABEL REPEATS'"
 
-// The words have to be names with a `>` between each two, and then one more.
+// A line has two words for each call of its chain, a name and `>`, and then two for the limit
+// itself, a name and a number.
 fn check_form(line: Size, words: [Str]) {
   claim if succeeds {
     words.size >= 2
@@ -83,18 +84,14 @@ fn check_form(line: Size, words: [Str]) {
       and every at in 0..words.size / 2 - 1 { words[2 * at + 1] == ">" }
   }
 
-  var is_well_formed = words.size >= 2 and words.size % 2 == 0
-  for at, word in words {
-    invariant if is_well_formed {
-      words.size >= 2
-        and words.size % 2 == 0
-        and every done in 0..min(at, words.size - 1) { done % 2 == 0 or words[done] == ">" }
-    }
+  var calls: Size = 0
+  while words[2 * calls..] is [name, ">", ..] and name != ">" {
+    invariant every done in 0..calls { words[2 * done + 1] == ">" }
 
-    if (word == ">") != (at % 2 == 1 and at < words.size - 1) { is_well_formed = false }
+    calls += 1
   }
 
-  if is_well_formed { return }
+  if words[2 * calls..] is [name, repeats] and name != ">" and repeats != ">" { return }
   if not words.any(word => word.has('>')) { fail Mistake { line, message: malformed } }
   fail Mistake {
     line,
