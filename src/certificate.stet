@@ -1,12 +1,13 @@
-// Confirms the analysis's bounds, one edge at a time. The analysis isn't proved, but this check is:
-// if it accepts a bound, no run exceeds it. The argument is in proofs/certificate.stet.
+// Confirms the analysis's answer. The analysis isn't proved, but these two checks are.
 //
-// Entering a loop pays in advance for all of its repeats, and each repeat has to fit in what was
-// paid for it. So a run has never spent more than the `arrival` of the instruction that it's at.
-// The check finds each call's context for itself, so a timing for other calls can't stand in.
+// `check_bound` goes one edge at a time, and if it accepts a bound, no run exceeds it. Entering a
+// loop pays in advance for all of its repeats, and each repeat has to fit in what was paid for it.
+// So a run has never spent more than the `arrival` of the instruction that it's at. The check finds
+// each call's context for itself, so a timing for other calls can't stand in. The argument is in
+// proofs/certificate.stet.
 //
-// It also confirms that a loop starts wherever a limit applies, by following the timing's edges to
-// that instruction and back to it. That argument is in proofs/loop_starts.stet.
+// `check_loop_starts` confirms that a loop starts wherever a limit applies, by following the
+// timing's edges to that instruction and back to it. That argument is in proofs/loop_starts.stet.
 import ./context { Context }
 import ./firmware { Edge, Firmware, Function, Instruction, edge_from }
 import ./limit_table { Chain, Place }
@@ -21,29 +22,29 @@ pub fn confirms(firmware: Firmware, timings: [Timing?], routine: Size, bound: Co
   claim if result { runs.has_every_limit(firmware, routine) }
   claim if result { runs.has_no_stray_limit(firmware, routine) }
 
-  if checked_bound(firmware, timings, Context { function: routine }) != bound { return false }
+  if bound_for(firmware, timings, Context { function: routine }) != bound { return false }
   for timed in timings {
     timing = timed else continue
-    if not check_function(firmware, timing, timings) or not check_paths(firmware, timing) {
+    if not check_bound(firmware, timing, timings) or not check_loop_starts(firmware, timing) {
       return false
     }
   }
 
-  proof bounds_hold(firmware, timings, routine, bound)
+  proof runs_meet_the_bound(firmware, timings, routine, bound)
   proof limits_start_loops(firmware, timings, routine)
   true
 }
 
 // It's none unless there's a timing for just this context.
-fn checked_bound(firmware: Firmware, timings: [Timing?], context: Context) -> Count? {
+fn bound_for(firmware: Firmware, timings: [Timing?], context: Context) -> Count? {
   claim result == timing_in(firmware, timings, context.function, context.chains)?.bound
 
   timing = try (try timings.get(context.position(firmware)))
   if timing.context == context { timing.bound } else { none }
 }
 
-fn check_function(firmware: Firmware, timing: Timing, timings: [Timing?]) -> Bool {
-  claim if result { timing_holds(firmware, timing, timings) }
+fn check_bound(firmware: Firmware, timing: Timing, timings: [Timing?]) -> Bool {
+  claim if result { bound_holds(firmware, timing, timings) }
 
   if not has_all_marks(firmware, timing) or timing.marks.is_empty() { return false }
   start = timing.marks[0] else return false
@@ -53,7 +54,7 @@ fn check_function(firmware: Firmware, timing: Timing, timings: [Timing?]) -> Boo
   }
 
   for at in 0..timing.marks.size {
-    if not check_instruction(firmware, timing, timings, at) { return false }
+    if not check_bound_at(firmware, timing, timings, at) { return false }
   }
 
   true
@@ -65,9 +66,9 @@ fn has_all_marks(firmware: Firmware, timing: Timing) -> Bool {
 }
 
 // This works out where an instruction can go for itself, and doesn't trust the analysis's edges.
-fn check_instruction(firmware: Firmware, timing: Timing, timings: [Timing?], at: Size) -> Bool {
+fn check_bound_at(firmware: Firmware, timing: Timing, timings: [Timing?], at: Size) -> Bool {
   require has_all_marks(firmware, timing) and at < timing.marks.size
-  claim if result { instruction_holds(firmware, timing, timings, at) }
+  claim if result { bound_holds_at(firmware, timing, timings, at) }
 
   code = firmware.functions[timing.context.function].code
   mark = timing.marks[at] else return true
@@ -79,7 +80,7 @@ fn check_instruction(firmware: Firmware, timing: Timing, timings: [Timing?], at:
     :branch(to) => check_edge(firmware, timing, at, at + 1, if_through)
       and check_edge(firmware, timing, at, to, if_taken)
     :call(_) => timing.context.callee(firmware, at) is some(callee)
-      and checked_bound(firmware, timings, callee) is some(inside)
+      and bound_for(firmware, timings, callee) is some(inside)
       and check_edge(firmware, timing, at, at + 1, if_through + inside)
     :ret => if_through <= timing.bound
   }
@@ -129,16 +130,17 @@ fn check_within(marks: [Mark?], at: Size, head: Size) -> Bool {
   true
 }
 
-// There's a way to each marked instruction and to a `ret`, and a way back to each that has a limit.
-fn check_paths(firmware: Firmware, timing: Timing) -> Bool {
+// A loop starts at each instruction that has a limit, since there's a way to it and a way back. The
+// ways may go through calls, so there has to be a way to a `ret` too.
+fn check_loop_starts(firmware: Firmware, timing: Timing) -> Bool {
   require has_all_marks(firmware, timing)
-  claim if result { paths_hold(firmware, timing) }
+  claim if result { loop_starts_hold(firmware, timing) }
 
   marks = timing.marks
   code = firmware.functions[timing.context.function].code
   if timing.came_by.size != marks.size { return false }
   for at in 0..marks.size {
-    invariant every done in 0..at { ways_hold(firmware, timing, done) }
+    invariant every done in 0..at { loop_starts_hold_at(firmware, timing, done) }
 
     mark = marks[at] else continue
     if at > 0 {

@@ -1,6 +1,6 @@
 part of certificate
 
-// What the check establishes.
+// What `check_bound` establishes.
 
 spec fn mark_at(marks: [Mark?], at: Int) -> Mark? {
   if 0 <= at < marks.size { marks[at] } else { none }
@@ -45,7 +45,7 @@ spec fn edge_holds(firmware: Firmware, timing: Timing, from: Int, to: Int, spent
   goes_on or repeats
 }
 
-spec fn instruction_holds(firmware: Firmware, timing: Timing, timings: [Timing?], at: Int) -> Bool {
+spec fn bound_holds_at(firmware: Firmware, timing: Timing, timings: [Timing?], at: Int) -> Bool {
   require 0 <= at < runs.code_of(firmware.functions, timing.context.function).size
 
   code = runs.code_of(firmware.functions, timing.context.function)
@@ -63,13 +63,13 @@ spec fn instruction_holds(firmware: Firmware, timing: Timing, timings: [Timing?]
   }
 }
 
-spec fn timing_holds(firmware: Firmware, timing: Timing, timings: [Timing?]) -> Bool {
+spec fn bound_holds(firmware: Firmware, timing: Timing, timings: [Timing?]) -> Bool {
   code = runs.code_of(firmware.functions, timing.context.function)
   timing.marks.size == code.size
     and mark_at(timing.marks, 0) is some(start)
     and start.enclosing is none
     and credit_at(limit_in(firmware, timing.context, 0), 0, start.repeat) <= start.arrival
-    and every at in 0..code.size { instruction_holds(firmware, timing, timings, at) }
+    and every at in 0..code.size { bound_holds_at(firmware, timing, timings, at) }
 }
 
 spec fn timing_in(
@@ -104,9 +104,9 @@ spec fn timing_of_call(
   timing_in(firmware, timings, callee, firmware.limits.lengthened(caller.chains, call))
 }
 
-spec fn all_hold(firmware: Firmware, timings: [Timing?]) -> Bool {
+spec fn all_bounds_hold(firmware: Firmware, timings: [Timing?]) -> Bool {
   every timed in timings {
-    if timed is some(timing) { timing_holds(firmware, timing, timings) }
+    if timed is some(timing) { bound_holds(firmware, timing, timings) }
   }
 }
 
@@ -234,7 +234,7 @@ proof fn run_is_covered(
 ) {
   spec function = timing.context.function
 
-  require all_hold(firmware, timings), timing_holds(firmware, timing, timings)
+  require all_bounds_hold(firmware, timings), bound_holds(firmware, timing, timings)
   require timing.context.chains == firmware.limits.chains_after(calls)
   require runs.is_run(firmware.functions, function, run)
 
@@ -281,10 +281,10 @@ proof fn run_is_covered(
   if run is :ret(before, _) { run_is_covered(firmware, timings, calls, timing, before) }
 }
 
-proof fn bounds_hold(firmware: Firmware, timings: [Timing?], routine: Size, bound: Int) {
+proof fn runs_meet_the_bound(firmware: Firmware, timings: [Timing?], routine: Size, bound: Int) {
   spec timed = timing_in(firmware, timings, routine, [])
 
-  require all_hold(firmware, timings), timed?.bound == bound
+  require all_bounds_hold(firmware, timings), timed?.bound == bound
 
   claim runs.takes_at_most(firmware, routine, bound)
   claim runs.has_every_limit(firmware, routine)

@@ -1,6 +1,17 @@
+// Why a loop starts wherever a limit applies, once both of the certificate's checks have accepted.
+//
+// 1. `check_loop_starts` finds a real edge into each marked instruction but the first, from one
+//    with an earlier arrival. It also finds a marked `ret`, and for each instruction that has a
+//    limit, a real edge back to it from inside its loop.
+// 2. So some run gets to each marked instruction, by induction on its arrival. The run can pass a
+//    call on the way, since the callee's `ret` has an earlier arrival too (`mark_is_reached`).
+// 3. A run that gets to an edge back has the loop's head on its trail, as the proof of the bound
+//    shows. So taking that edge repeats a loop that starts there (`limit_starts_a_loop`).
+// 4. That proof also shows that every run stays on marked instructions. So each limit that a run
+//    meets, here or in a call, is where a loop starts (`run_meets_no_stray_limit`).
 part of certificate
 
-// What the check establishes.
+// What `check_loop_starts` establishes.
 
 // The firmware has this edge, from a marked instruction to `to`.
 spec fn is_way(code: [Instruction], marks: [Mark?], edge: Edge, to: Int) -> Bool {
@@ -21,7 +32,7 @@ spec fn way_in(timing: Timing, at: Int) -> Edge? {
   if 0 <= at < timing.came_by.size { timing.came_by[at] } else { none }
 }
 
-spec fn ways_hold(firmware: Firmware, timing: Timing, at: Size) -> Bool {
+spec fn loop_starts_hold_at(firmware: Firmware, timing: Timing, at: Size) -> Bool {
   code = runs.code_of(firmware.functions, timing.context.function)
   mark = mark_at(timing.marks, at) else return true
   comes_in = way_in(timing, at) is some(edge)
@@ -33,17 +44,17 @@ spec fn ways_hold(firmware: Firmware, timing: Timing, at: Size) -> Bool {
   (at == 0 or comes_in) and (limit_in(firmware, timing.context, at) is none or comes_back)
 }
 
-spec fn paths_hold(firmware: Firmware, timing: Timing) -> Bool {
+spec fn loop_starts_hold(firmware: Firmware, timing: Timing) -> Bool {
   code = runs.code_of(firmware.functions, timing.context.function)
   timing.last < code.size
     and mark_at(timing.marks, timing.last) is not none
     and code[timing.last].flow is :ret
-    and every at in 0..code.size { ways_hold(firmware, timing, at) }
+    and every at in 0..code.size { loop_starts_hold_at(firmware, timing, at) }
 }
 
-spec fn all_paths_hold(firmware: Firmware, timings: [Timing?]) -> Bool {
+spec fn all_loop_starts_hold(firmware: Firmware, timings: [Timing?]) -> Bool {
   every timed in timings {
-    if timed is some(timing) { paths_hold(firmware, timing) }
+    if timed is some(timing) { loop_starts_hold(firmware, timing) }
   }
 }
 
@@ -151,14 +162,14 @@ proof fn mark_is_reached(firmware: Firmware, timings: [Timing?], timing: Timing,
   spec functions = firmware.functions
   spec function = timing.context.function
 
-  require all_hold(firmware, timings), all_paths_hold(firmware, timings)
-  require timing_holds(firmware, timing, timings), paths_hold(firmware, timing)
+  require all_bounds_hold(firmware, timings), all_loop_starts_hold(firmware, timings)
+  require bound_holds(firmware, timing, timings), loop_starts_hold(firmware, timing)
   require mark_at(timing.marks, at) is not none
   decreases arrival_at(timing.marks, at)
 
   claim is_reached(functions, function, at)
 
-  prove ways_hold(firmware, timing, at)
+  prove loop_starts_hold_at(firmware, timing, at)
   if at > 0 and way_in(timing, at) is some(edge) {
     mark_is_reached(firmware, timings, timing, edge.from)
     if runs.code_of(functions, function)[edge.from].flow is :call(callee)
@@ -178,6 +189,8 @@ proof fn mark_is_reached(firmware: Firmware, timings: [Timing?], timing: Timing,
   }
 }
 
+// A loop starts at each marked instruction that has a limit.
+
 // The way back is from inside the loop, so any run that gets there has the loop's head on its
 // trail.
 proof fn limit_starts_a_loop(
@@ -190,8 +203,8 @@ proof fn limit_starts_a_loop(
   spec functions = firmware.functions
   spec function = timing.context.function
 
-  require all_hold(firmware, timings), all_paths_hold(firmware, timings)
-  require timing_holds(firmware, timing, timings), paths_hold(firmware, timing)
+  require all_bounds_hold(firmware, timings), all_loop_starts_hold(firmware, timings)
+  require bound_holds(firmware, timing, timings), loop_starts_hold(firmware, timing)
   require timing.context.chains == firmware.limits.chains_after(calls)
   require mark_at(timing.marks, at) is not none, limit_in(firmware, timing.context, at) is not none
 
@@ -215,7 +228,7 @@ proof fn limit_starts_a_loop(
   }
 }
 
-// The induction over runs.
+// No run meets a limit where no loop starts.
 
 proof fn run_meets_no_stray_limit(
   firmware: Firmware,
@@ -226,8 +239,8 @@ proof fn run_meets_no_stray_limit(
 ) {
   spec function = timing.context.function
 
-  require all_hold(firmware, timings), all_paths_hold(firmware, timings)
-  require timing_holds(firmware, timing, timings), paths_hold(firmware, timing)
+  require all_bounds_hold(firmware, timings), all_loop_starts_hold(firmware, timings)
+  require bound_holds(firmware, timing, timings), loop_starts_hold(firmware, timing)
   require timing.context.chains == firmware.limits.chains_after(calls)
   require runs.is_run(firmware.functions, function, run)
 
@@ -261,7 +274,9 @@ proof fn run_meets_no_stray_limit(
 proof fn limits_start_loops(firmware: Firmware, timings: [Timing?], routine: Size) {
   spec timed = timing_in(firmware, timings, routine, [])
 
-  require all_hold(firmware, timings), all_paths_hold(firmware, timings), timed is not none
+  require all_bounds_hold(firmware, timings),
+    all_loop_starts_hold(firmware, timings),
+    timed is not none
 
   claim runs.has_no_stray_limit(firmware, routine)
 
