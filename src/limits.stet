@@ -85,11 +85,7 @@ fn check_form(line: Size, words: [Str]) {
   }
 
   var calls: Size = 0
-  while words[2 * calls..] is [name, ">", ..] and name != ">" {
-    invariant every done in 0..calls { words[2 * done + 1] == ">" }
-
-    calls += 1
-  }
+  while words[2 * calls..] is [name, ">", ..] and name != ">" { calls += 1 }
 
   if words[2 * calls..] is [name, repeats] and name != ">" and repeats != ">" { return }
   if not words.any(word => word.has('>')) { fail Mistake { line, message: malformed } }
