@@ -32,22 +32,22 @@ These are the rules that neither SPEC.md nor README.md gives.
   back up to, or the last if it has no such jump.
 - Such an instruction starts two loops if the ways back to it don't all name the same label. Falling
   through names none, so it differs from any jump.
-- If a repeat or a path takes 2^63 cycles or more, the routine has no bound, even where a limit
-  rules that path out, as it does one more pass through the body of a loop that has used up its
-  repeats.
+- A repeat or a path of 2^63 cycles or more prevents a bound even where a limit rules it out, as it
+  does one more pass through the body of a loop that has used up its repeats.
 
 ### How the reasons for no bound are listed
-- Reasons are listed by line, each once, and their names have no chains.
+- Reasons are listed in the order of their lines, each once, and their names have no chains.
 - A loop that has limits only for other calls is listed once for each direct call that lacks one, in
   the order of the calls and after any other reason for its line. That's so even if the routine
   doesn't go through those limits' chains. In the routine's own function it just "has no limit".
-- A misplaced limit is listed by its label, for each call that it wins in. Where no loop starts, the
-  line also names the loop around it, if there is one. On another label of a loop's instruction, the
-  line says that the loop has no limit, and that this one doesn't apply. One that loses is listed
-  only where the winner is on the loop's own label, and then "no loop starts at" the loser's.
+- A misplaced limit is listed by its label if it wins for some call. Where no loop starts, the line
+  also names the loop around it, if there is one. On another label of a loop's instruction, the line
+  says that the loop has no limit, and that this one doesn't apply. A limit that loses is listed
+  only where the winner is on a loop's own label, and the line says that no loop starts at the
+  loser's.
 - A loop that has no way out, or shares its instruction with another, is listed for that alone.
   While a loop has more than one way in, its function's other loops and misplaced limits aren't
-  listed.
+  listed. A path that's too long may not be listed until the other reasons are mended.
 
 ### The report
 - A late routine's margin is always negative, in microseconds too. A row's microseconds come from
